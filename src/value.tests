@@ -1,0 +1,72 @@
+fn decimal(digits: Str) -> Value { Value.of_decimal(digits) else panic("not a number") }
+
+// Values of every kind, in the order that they should sort in.
+fn rising() -> List<Value> {
+  [
+    :bool(false),
+    :bool(true),
+    :int(Int.min_value()),
+    :int(9),
+    :int(10),
+    Value.of_float(-F64.infinity()),
+    Value.of_float(-2.0),
+    Value.of_float(-1.0),
+    Value.of_float(0.5),
+    Value.of_float(F64.infinity()),
+    Value.of_float(F64.nan()),
+    decimal("-10"),
+    decimal("9.50"),
+    decimal("10"),
+    decimal("100000000000000000000000000000000000000001"),
+    decimal("100000000000000000000000000000000000000002"),
+    :text(""),
+    :text("10"),
+    :text("9"),
+    :text("Z"),
+    :text("a"),
+    :text("é"),
+    :bytes([0]),
+    :bytes([0, 0]),
+    :bytes([255]),
+    :time(Moment.from_ms(-1)),
+    :time(Moment.from_ms(1)),
+    :null,
+  ]
+}
+
+test "values sort by their size within a kind, and null is last" {
+  values = rising()
+  for i, a in values {
+    for j, b in values {
+      expect a.is_before(b) == (i < j)
+      expect (a == b) == (i == j)
+    }
+  }
+}
+
+test "every NaN is the same value" {
+  expect Value.of_float(F64.nan()) == Value.of_float(F64.from_bits(0xfff8_0000_0000_0001))
+}
+
+test "a float and a decimal keep exactly what they were given" {
+  expect Value.of_float(0.1) is :float(float) and float.number() == 0.1
+  expect decimal("12.50") is :decimal(numeric) and numeric.digits() == "12.50"
+}
+
+test "a decimal that isn't a number is refused" {
+  expect Value.of_decimal(each("", "1,5", " 1", "NaN", "1e9999999999999999")) is none
+}
+
+test "a key is sorted by its first column that differs" {
+  expect ascending([:int(1), :int(9)], [:int(2), :int(0)])
+  expect ascending([:int(1), :int(9)], [:int(1), :null])
+  expect ascending([decimal("1.0"), :int(1)], [decimal("1.00"), :int(2)])
+  expect not ascending([:int(2), :int(0)], [:int(1), :int(9)])
+  expect descending([:int(2), :int(0)], [:int(1), :int(9)])
+  expect descending([:null], [:int(1)])
+}
+
+test "no key is before itself" {
+  key = rising()
+  expect not ascending(key, key) and not descending(key, key)
+}
