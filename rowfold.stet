@@ -2,8 +2,12 @@
 
 pub module
 
+import ./src/shape
 import ./src/value
 
 pub type Value = value.Value
 pub type Float = value.Float
 pub type Numeric = value.Numeric
+
+pub type Shape = shape.Shape
+pub type ShapeError = shape.ShapeError
