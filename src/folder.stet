@@ -1,0 +1,108 @@
+// Folds rows, in any order, into records.
+//
+// Each level of the shape has one flat table of its objects, so a row costs one lookup for each
+// level however many children there are. The tables are only nested into records at the end.
+
+import ./record { Record }
+import ./row_error { RowError }
+import ./shape { Level, Shape, ShapeError, levels_of }
+import ./value { Value }
+
+// `parent` is a position in the table of the level above, and is 0 at the top level.
+type Identity { parent: Size, key: List<Value> }
+
+type Object { values: List<Value> }
+
+// A Map keeps its entries in the order they were added, which is the order of first appearance.
+type Table = Map<Identity, Object>
+
+// Takes rows one at a time, in any order, and keeps one copy of each object.
+pub unique type Folder { width: Size, levels: List<Level>, tables: List<Table>, row_count: Int = 0 }
+
+// `columns` names the values of each row, in order.
+pub fn Folder.new(shape: Shape, columns: [Str]) -> Folder fails ShapeError {
+  levels = levels_of(shape, columns)
+  tables = List.filled(levels.size, Table())
+  Folder { width: columns.size, levels, tables }
+}
+
+// Adds a row. A row that's refused adds nothing, so the caller may note the error and go on.
+pub fn Folder.push(edit self, row: [Value]) fails RowError {
+  @row_count += 1
+  if row.size != @width {
+    fail :wrong_width(row: @row_count, expected: @width, found: row.size)
+  }
+
+  if is_all_null(row, @levels[0].key_columns) { fail :null_parent_key(row: @row_count) }
+
+  places = @locate(row)
+  for index, level in @levels {
+    if places[index] == @tables[index].size {
+      identity = identity_in(row, level, places) else panic("an object with a place is present")
+      @tables[index].put(identity, Object { values: pick(row, level.field_columns) })
+    }
+  }
+}
+
+// Returns, for each level, the position of the row's object in its table, or none if the row has no
+// object there. A new object gets the position that it will have once it's added.
+fn Folder.locate(self, row: [Value]) -> List<Size?> {
+  var places = List<Size?>()
+  for index, level in @levels {
+    identity = identity_in(row, level, places)
+    places.push(identity.map(it => @tables[index].position(it) else @tables[index].size))
+  }
+
+  places
+}
+
+// Returns none if the row has no object at this level. `places` has to cover the levels above.
+fn identity_in(row: [Value], level: Level, places: [Size?]) -> Identity? {
+  if is_all_null(row, level.key_columns) { return none }
+  parent = if level.parent is some(above) { try places[above.level] } else { 0 }
+  Identity { parent, key: pick(row, level.key_columns) }
+}
+
+fn is_all_null(row: [Value], columns: [Size]) -> Bool {
+  columns.all(column => row[column] is :null)
+}
+
+fn pick(row: [Value], columns: [Size]) -> List<Value> { columns.map(column => row[column]) }
+
+// Returns the parents, in the order of their first rows.
+pub fn Folder.finish(take self) -> List<Record> {
+  var folder = self
+  folder.take_records()
+}
+
+// Empties the tables into records. The last level goes first, so that a record has all of its own
+// children by the time it's moved into its parent.
+internal fn Folder.take_records(edit self) -> List<Record> {
+  var parents = List<List<Size>>(), records = List<List<Record>>()
+  for index, level in @levels {
+    parents.push(@tables[index].map((identity, _) => identity.parent))
+    records.push(into_records(replace(edit @tables[index], Table()), level))
+  }
+
+  for index in reverse 1..@levels.size {
+    above = @levels[index].parent else panic("only the first level has no parent")
+    children = replace(edit records[index], [])
+    adopt(edit records[above.level], above.list, children, parents[index])
+  }
+
+  replace(edit records[0], [])
+}
+
+fn into_records(take table: Table, level: Level) -> List<Record> {
+  var records = List<Record>()
+  for (identity, object) in table.into_list() {
+    records.push(Record.childless(level.names, identity.key, object.values))
+  }
+
+  records
+}
+
+// Moves each child into a list of its parent, whose position `parent_of` gives.
+fn adopt(edit parents: List<Record>, list: Size, take children: List<Record>, parent_of: [Size]) {
+  for index, child in take children { parents[parent_of[index]].add_child(list, child) }
+}
