@@ -1,5 +1,6 @@
 // The nested records that rows are folded into.
 
+import json
 import ./shape { Names }
 import ./value { Value }
 
@@ -37,4 +38,39 @@ pub fn Record.list(self, name: Str) -> [Record]? {
   from self
 
   @lists[try @names.lists.find_where(list => list == name)][..]
+}
+
+// Returns a JSON object of the fields and then the lists. To get a type of your own, pass it to
+// `json.decode`.
+pub fn Record.json(self) -> Text {
+  var out = ""
+  @write_json(edit out)
+  out
+}
+
+pub fn Record.write_json(self, edit out: Text) {
+  out.push('{')
+  for index, value in @values {
+    begin_member(@names.fields[index], index, edit out)
+    value.write_json(edit out)
+  }
+
+  for index, children in @lists {
+    begin_member(@names.lists[index], @values.size + index, edit out)
+    out.push('[')
+    for position, child in children {
+      if position > 0 { out.push(',') }
+      child.write_json(edit out)
+    }
+
+    out.push(']')
+  }
+
+  out.push('}')
+}
+
+fn begin_member(name: Text, position: Int, edit out: Text) {
+  if position > 0 { out.push(',') }
+  json.encode_to(name, edit out)
+  out.push(':')
 }

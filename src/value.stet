@@ -40,6 +40,29 @@ pub fn Value.of_decimal(digits: Str) -> Value? {
   :decimal(Numeric { number })
 }
 
+// A value prints as it's written in JSON.
+Value is Shown {
+  fn text(self) -> Text {
+    var out = ""
+    @write_json(edit out)
+    out
+  }
+}
+
+// Writes each kind as std's json does, so that `json.decode` reads it back.
+pub fn Value.write_json(self, edit out: Text) {
+  match self {
+    :null => out.add("null")
+    :bool(truth) => json.encode_to(truth, edit out)
+    :int(number) => json.encode_to(number, edit out)
+    :float(float) => json.encode_to(float.number(), edit out)
+    :decimal(numeric) => out.add(numeric.digits())
+    :text(text) => json.encode_to(text, edit out)
+    :bytes(bytes) => json.encode_to(bytes, edit out)
+    :time(moment) => json.encode_to(moment, edit out)
+  }
+}
+
 // Whether this value sorts strictly before `other`. Numbers and times go by their size, and text by
 // its bytes. NaN follows every other float. Different kinds go by `rank`, so null is last.
 pub fn Value.is_before(self, other: Value) -> Bool {
