@@ -17,6 +17,7 @@ pub type ShapeError = shapes.ShapeError
 
 pub type Record = record.Record
 pub type RowError = row_error.RowError
+pub type Conflict = row_error.Conflict
 pub type Folder = folder.Folder
 
 // Folds rows that may be in any order, and fails at the first that's refused. `columns` names the

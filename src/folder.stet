@@ -4,14 +4,14 @@
 // level however many children there are. The tables are only nested into records at the end.
 
 import ./record { Record }
-import ./row_error { RowError }
+import ./row_error { Conflict, RowError }
 import ./shape { Level, Shape, ShapeError, levels_of }
 import ./value { Value }
 
 // `parent` is a position in the table of the level above, and is 0 at the top level.
 type Identity { parent: Size, key: List<Value> }
 
-type Object { values: List<Value> }
+type Object { first_row: Int, values: List<Value> }
 
 // A Map keeps its entries in the order they were added, which is the order of first appearance.
 type Table = Map<Identity, Object>
@@ -36,10 +36,24 @@ pub fn Folder.push(edit self, row: [Value]) fails RowError {
   if is_all_null(row, @levels[0].key_columns) { fail :null_parent_key(row: @row_count) }
 
   places = @locate(row)
+
+  // Every level is checked before any is changed.
+  for index, level in @levels {
+    place = places[index] else continue
+    if place == @tables[index].size { continue }
+    if first_difference(@tables[index].value_at(place).values, row, level.field_columns)
+        is some(field) {
+      fail :conflict(@conflict(row, index, place, field))
+    }
+  }
+
   for index, level in @levels {
     if places[index] == @tables[index].size {
       identity = identity_in(row, level, places) else panic("an object with a place is present")
-      @tables[index].put(identity, Object { values: pick(row, level.field_columns) })
+      @tables[index].put(identity, Object {
+        first_row: @row_count,
+        values: pick(row, level.field_columns),
+      })
     }
   }
 }
@@ -68,6 +82,37 @@ fn is_all_null(row: [Value], columns: [Size]) -> Bool {
 }
 
 fn pick(row: [Value], columns: [Size]) -> List<Value> { columns.map(column => row[column]) }
+
+// Returns the position of the first value that isn't the same as its column of the row.
+fn first_difference(values: [Value], row: [Value], columns: [Size]) -> Size? {
+  for index, column in columns {
+    if values[index] != row[column] { return index }
+  }
+
+  none
+}
+
+// Describes how the latest row differs from the object at `place` in the table of level `index`.
+fn Folder.conflict(self, row: [Value], index: Size, place: Size, field: Size) -> Conflict {
+  object = @tables[index].value_at(place)
+  var path = List<Text>(), keys = List<List<Value>>(), at = index
+  keys.push(pick(row, @levels[at].key_columns))
+  while @levels[at].parent is some(above) {
+    at = above.level
+    path.push(@levels[at].names.lists[above.list])
+    keys.push(pick(row, @levels[at].key_columns))
+  }
+
+  Conflict {
+    path: path.reversed(),
+    keys: keys.reversed(),
+    field: @levels[index].names.fields[field],
+    first_row: object.first_row,
+    first_value: object.values[field],
+    row: @row_count,
+    value: row[@levels[index].field_columns[field]],
+  }
+}
 
 // Returns the parents, in the order of their first rows.
 pub fn Folder.finish(take self) -> List<Record> {
