@@ -6,6 +6,7 @@ import ./src/folder
 import ./src/record
 import ./src/row_error
 import ./src/shape as shapes
+import ./src/stream
 import ./src/value
 
 pub type Value = value.Value
@@ -19,6 +20,7 @@ pub type Record = record.Record
 pub type RowError = row_error.RowError
 pub type Conflict = row_error.Conflict
 pub type Folder = folder.Folder
+pub type Stream = stream.Stream
 
 // Folds rows that may be in any order, and fails at the first that's refused. `columns` names the
 // values of each row. To carry on past a bad row, or to avoid holding all the rows, use a Folder.
@@ -28,3 +30,10 @@ pub fn fold(shape: Shape, columns: [Str], rows: [List<Value>]) -> List<Record>
   for row in rows { folding.push(row) }
   folding.finish()
 }
+
+// Whether key `a` is strictly before key `b` in `order by k1, k2, …`, with nulls last and text in
+// the order of its bytes. It's what a Stream expects, unless it's given another order.
+pub fn ascending(a: [Value], b: [Value]) -> Bool { value.ascending(a, b) }
+
+// The reverse of `ascending`, as in `order by k1 desc, k2 desc, …`, with nulls first.
+pub fn descending(a: [Value], b: [Value]) -> Bool { value.ascending(b, a) }

@@ -17,7 +17,12 @@ type Object { first_row: Int, values: List<Value> }
 type Table = Map<Identity, Object>
 
 // Takes rows one at a time, in any order, and keeps one copy of each object.
-pub unique type Folder { width: Size, levels: List<Level>, tables: List<Table>, row_count: Int = 0 }
+pub unique type Folder {
+  width: Size,
+  levels: List<Level>,
+  tables: List<Table>,
+  pub readonly row_count: Int = 0,
+}
 
 // `columns` names the values of each row, in order.
 pub fn Folder.new(shape: Shape, columns: [Str]) -> Folder fails ShapeError {
@@ -28,13 +33,22 @@ pub fn Folder.new(shape: Shape, columns: [Str]) -> Folder fails ShapeError {
 
 // Adds a row. A row that's refused adds nothing, so the caller may note the error and go on.
 pub fn Folder.push(edit self, row: [Value]) fails RowError {
+  @admit(row)
+  @merge(row)
+}
+
+// Counts a row, and refuses it unless it has the right width and a parent.
+internal fn Folder.admit(edit self, row: [Value]) fails RowError {
   @row_count += 1
   if row.size != @width {
     fail :wrong_width(row: @row_count, expected: @width, found: row.size)
   }
 
   if is_all_null(row, @levels[0].key_columns) { fail :null_parent_key(row: @row_count) }
+}
 
+// Adds the objects that are new in a row that has been admitted, unless it has a conflict.
+internal fn Folder.merge(edit self, row: [Value]) fails RowError {
   places = @locate(row)
 
   // Every level is checked before any is changed.
@@ -112,6 +126,15 @@ fn Folder.conflict(self, row: [Value], index: Size, place: Size, field: Size) ->
     row: @row_count,
     value: row[@levels[index].field_columns[field]],
   }
+}
+
+internal fn Folder.parent_key(self, row: [Value]) -> List<Value> {
+  pick(row, @levels[0].key_columns)
+}
+
+// Returns the key of the parent that was added last, if there is one.
+internal fn Folder.last_parent_key(self) -> [Value]? {
+  if @tables[0].is_empty() { none } else { @tables[0].key_at(@tables[0].size - 1).key[..] }
 }
 
 // Returns the parents, in the order of their first rows.

@@ -7,6 +7,7 @@ pub type RowError =
   | wrong_width(row: Int, expected: Size, found: Size)
   | null_parent_key(row: Int)
   | conflict(Conflict)
+  | out_of_order(row: Int, key: List<Value>, previous: List<Value>)
 
 // Two rows give different values for one field of the same object. `path` names the lists that lead
 // to the object, and `keys` has the top-level parent's key and then one for each of those lists.
@@ -27,6 +28,8 @@ RowError is Shown {
         "row {row} has {found.with_noun("value", "values")}, and should have {expected}"
       :null_parent_key(row) => "row {row} has no parent, since its key columns are all null"
       :conflict(conflict) => conflict.text()
+      :out_of_order(row, key, previous) =>
+        "row {row} is out of order: parent {key} can't follow {previous}"
     }
   }
 }

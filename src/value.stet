@@ -108,10 +108,3 @@ pub fn ascending(a: [Value], b: [Value]) -> Bool {
 
   false
 }
-
-// The reverse of `ascending`, as in `order by k1 desc, k2 desc, …`, with nulls first.
-pub fn descending(a: [Value], b: [Value]) -> Bool {
-  require a.size == b.size
-
-  ascending(b, a)
-}

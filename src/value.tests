@@ -62,11 +62,9 @@ test "a key is sorted by its first column that differs" {
   expect ascending([:int(1), :int(9)], [:int(1), :null])
   expect ascending([decimal("1.0"), :int(1)], [decimal("1.00"), :int(2)])
   expect not ascending([:int(2), :int(0)], [:int(1), :int(9)])
-  expect descending([:int(2), :int(0)], [:int(1), :int(9)])
-  expect descending([:null], [:int(1)])
 }
 
 test "no key is before itself" {
   key = rising()
-  expect not ascending(key, key) and not descending(key, key)
+  expect not ascending(key, key)
 }

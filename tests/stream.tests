@@ -1,0 +1,68 @@
+import rowfold { RowError, Shape, Stream, Value }
+import ./helpers { order_columns, order_shape, outline, row }
+
+// Returns the outline of the parent that this row completes, or "" if there is none.
+fn push(edit stream: Stream, line: Str) -> Text { outline([stream.push(row(line)) else return ""]) }
+
+fn finish(take stream: Stream) -> Text { outline([stream.finish() else return ""]) }
+
+test "a parent is handed back as soon as the next one begins" {
+  var stream = Stream.new(order_shape(), order_columns)
+  expect push(edit stream, "9 ann 11 bolt 70 500") == ""
+  expect push(edit stream, "9 ann 10 nut 70 500") == ""
+  expect push(edit stream, "10 bo 10 cog - -") == "9 ann [11 bolt, 10 nut] [500]"
+  expect push(edit stream, "11 cy - - - -") == "10 bo [10 cog] []"
+  expect finish(stream) == "11 cy [] []"
+}
+
+test "a stream with no rows has no parent" {
+  expect Stream.new(order_shape(), order_columns).finish() is none
+}
+
+test "a parent that is out of order is refused, whether or not it has been seen" {
+  var stream = Stream.new(order_shape(), order_columns)
+  _ = push(edit stream, "1 ann - - - -")
+  _ = push(edit stream, "3 cy - - - -")
+  expect push(edit stream, "1 ann 10 nut - -") fails RowError.out_of_order(3, [:int(1)], [:int(3)])
+  expect push(edit stream, "2 bo - - - -") fails RowError.out_of_order(4, [:int(2)], [:int(3)])
+  expect finish(stream) == "3 cy [] []"
+  expect "{RowError.out_of_order(4, row("2"), row("3"))}"
+    == "row 4 is out of order: parent [2] can't follow [3]"
+}
+
+test "a refused row doesn't end the parent, and rows are numbered across parents" {
+  var stream = Stream.new(order_shape(), order_columns)
+  _ = push(edit stream, "1 ann - - - -")
+  _ = push(edit stream, "2 bo - - - -")
+  expect push(edit stream, "3 cy") fails :wrong_width(3, 6, 2)
+  expect push(edit stream, "- - 10 nut - -") fails :null_parent_key(4)
+  expect push(edit stream, "2 cy 10 nut - -") fails :conflict(rowfold.Conflict {
+    first_row: 2,
+    row: 5,
+    ..,
+  })
+
+  expect push(edit stream, "2 bo 11 cog - -") == ""
+  expect finish(stream) == "2 bo [11 cog] []"
+}
+
+test "a stream can be descending, with nulls first" {
+  var stream =
+    Stream.new(Shape.keyed_by(["a", "b"]).field("a").field("b"), ["a", "b"], rowfold.descending)
+  expect push(edit stream, "- 1") == ""
+  expect push(edit stream, "2 0") == "- 1"
+  expect push(edit stream, "1 9") == "2 0"
+  expect push(edit stream, "1 9") == ""
+  expect push(edit stream, "1 10") fails :out_of_order(5, _, _)
+}
+
+fn ignoring_case(a: [Value], b: [Value]) -> Bool {
+  a[0] is :text(left) and b[0] is :text(right) and left.lower_ascii() < right.lower_ascii()
+}
+
+test "a stream can follow the database's collation, and refuses different keys that tie in it" {
+  var stream = Stream.new(Shape.keyed_by(["name"]).field("name"), ["name"], ignoring_case)
+  expect push(edit stream, "ann") == ""
+  expect push(edit stream, "Bo") == "ann"
+  expect push(edit stream, "bo") fails :out_of_order(3, _, _)
+}
