@@ -1,0 +1,144 @@
+// Compares the package with a slow model that is written from SPEC.md: group the rows by key, and
+// then do the same for each list inside each group. Shapes and rows are generated.
+
+import random
+import rowfold { Folder, Record, RowError, Shape, Stream, Value }
+
+// With so few values, rows often repeat a key, disagree, or have a null one.
+const cells: List<Value> = [:null, :int(0), :int(1), :text("1")]
+const columns: [Str] = ["a", "b", "c", "d", "e", "f"]
+
+type Row = List<Value>
+data Nesting { key: List<Int>, fields: List<Int>, lists: List<Nesting> }
+data Object { key: List<Value>, values: List<Value>, lists: List<List<Object>> }
+
+fn cells_at(row: Row, positions: [Int]) -> List<Value> { positions.map(at => row[at]) }
+
+// Returns none if two rows disagree about an object.
+fn model(nesting: Nesting, rows: [Row]) -> List<Object>? {
+  var objects = List<Object>()
+  for first in rows {
+    key = cells_at(first, nesting.key)
+    if key.all(cell => cell is :null) or objects.any(object => object.key == key) { continue }
+
+    group = rows.filter(row => cells_at(row, nesting.key) == key)
+    values = cells_at(first, nesting.fields)
+    if group.any(row => cells_at(row, nesting.fields) != values) { return none }
+
+    var lists = List<List<Object>>()
+    for inner in nesting.lists { lists.push(try model(inner, group)) }
+    objects.push(Object { key, values, lists })
+  }
+
+  objects
+}
+
+fn random_nesting(edit rng: random.Rng, depth: Int) -> Nesting {
+  Nesting {
+    key: List.filled_by(1 + rng.below(2), _ => rng.below(columns.size)),
+    fields: List.filled_by(rng.below(3), _ => rng.below(columns.size)),
+    lists: List.filled_by(rng.below(depth + 1), _ => random_nesting(edit rng, depth - 1)),
+  }
+}
+
+// Most rows are an earlier one with a single cell changed, much as a join's are.
+fn random_rows(edit rng: random.Rng) -> List<Row> {
+  var rows = List<Row>()
+  for _ in 0..rng.below(40) {
+    if rows.is_empty() or rng.below(5) == 0 {
+      rows.push(List.filled_by(columns.size, _ => cells[rng.below(cells.size)]))
+    } else {
+      var row = copy rows[rng.below(rows.size)]
+      row[rng.below(columns.size)] = cells[rng.below(cells.size)]
+      rows.push(row)
+    }
+  }
+
+  rows
+}
+
+fn shape_of(nesting: Nesting) -> Shape {
+  var shape = Shape.keyed_by(nesting.key.map(at => columns[at]))
+  for index, at in nesting.fields { shape = shape.field("field{index}", column: columns[at]) }
+  for index, inner in nesting.lists { shape = shape.list("list{index}", shape_of(inner)) }
+  shape
+}
+
+fn objects_of(records: [Record]) -> List<Object> {
+  records.map(record => Object {
+    key: record.key,
+    values: record.values,
+    lists: record.lists.map(list => objects_of(list)),
+  })
+}
+
+type Verdict = accepted | no_parent | disagrees | out_of_order
+
+fn verdict_on(nesting: Nesting, accepted: [Row], row: Row) -> Verdict {
+  if cells_at(row, nesting.key).all(cell => cell is :null) { return :no_parent }
+  if model(nesting, accepted + [row]) is none { :disagrees } else { :accepted }
+}
+
+fn verdict_of(error: RowError) -> Verdict {
+  match error {
+    :null_parent_key(_) => :no_parent
+    :conflict(_) => :disagrees
+    :out_of_order(_, _, _) => :out_of_order
+    :wrong_width(_, _, _) => panic("every row has the right width")
+  }
+}
+
+// `cells` with null moved to the end is in ascending order.
+fn sort_key(nesting: Nesting, row: Row) -> List<Int> {
+  cells_at(row, nesting.key).map(cell => if cell is :null {
+    cells.size
+  } else {
+    cells.find(cell) else panic("unknown cell")
+  })
+}
+
+test "a Folder refuses the rows that the model does, and folds the rest as it does" (seed: Int) {
+  var rng = random.new(seed)
+  nesting = random_nesting(edit rng, 3)
+  var folder = Folder.new(shape_of(nesting), columns), accepted = List<Row>()
+  for row in random_rows(edit rng) {
+    var verdict = Verdict.accepted
+    folder.push(row) catch error { verdict = verdict_of(error) }
+    expect verdict == verdict_on(nesting, accepted, row)
+    if verdict is :accepted { accepted.push(row) }
+  }
+
+  expect model(nesting, accepted) == objects_of(folder.finish())
+}
+
+test "a Stream refuses a row that goes back, and otherwise gives what fold does" (
+  seed: Int,
+  is_sorted: Bool,
+) {
+  var rng = random.new(seed)
+  nesting = random_nesting(edit rng, 3)
+  var rows = random_rows(edit rng)
+  if is_sorted { rows.sort_by(row => sort_key(nesting, row)) }
+
+  var stream = Stream.new(shape_of(nesting), columns)
+  var accepted = List<Row>()
+  var records = List<Record>()
+  for row in rows {
+    var expected = verdict_on(nesting, accepted, row), verdict = Verdict.accepted
+    goes_back = accepted.any(earlier => sort_key(nesting, row) < sort_key(nesting, earlier))
+    if goes_back and expected is not :no_parent { expected = :out_of_order }
+
+    finished = stream.push(row) catch error {
+      verdict = verdict_of(error)
+      none
+    }
+
+    expect verdict == expected
+    if verdict is :accepted { accepted.push(row) }
+    if finished is some(record) { records.push(record) }
+  }
+
+  if stream.finish() is some(record) { records.push(record) }
+  expect model(nesting, accepted) == objects_of(records)
+  expect records == rowfold.fold(shape_of(nesting), columns, accepted)
+}
