@@ -3,9 +3,11 @@
 // Each level of the shape has one flat table of its objects, so a row costs one lookup for each
 // level however many children there are. The tables are only nested into records at the end.
 
+part folder_spec
+
 import ./record { Record }
 import ./row_error { Conflict, RowError }
-import ./shape { Level, Shape, ShapeError, levels_of }
+import ./shape { Level, Shape, ShapeError, is_top_down, levels_of }
 import ./value { Value }
 
 // `parent` is a position in the table of the level above, and is 0 at the top level.
@@ -23,6 +25,8 @@ pub unique type Folder {
   tables: List<Table>,
   pub readonly row_count: Int = 0,
 }
+  claim @levels.size > 0 and @tables.size == @levels.size and is_top_down(@levels)
+  claim has_no_orphans(@levels, @tables)
 
 // `columns` names the values of each row, in order.
 pub fn Folder.new(shape: Shape, columns: [Str]) -> Folder fails ShapeError {
@@ -33,12 +37,21 @@ pub fn Folder.new(shape: Shape, columns: [Str]) -> Folder fails ShapeError {
 
 // Adds a row. A row that's refused adds nothing, so the caller may note the error and go on.
 pub fn Folder.push(edit self, row: [Value]) fails RowError {
+  claim fails == (not (old self).admits(row) or has_conflict(@levels, old @tables, row))
+  claim if fails {
+    identical(@tables, old @tables)
+  } else {
+    is_merged(@levels, old @tables, @tables, row)
+  }
+
   @admit(row)
   @merge(row)
 }
 
 // Counts a row, and refuses it unless it has the right width and a parent.
 internal fn Folder.admit(edit self, row: [Value]) fails RowError {
+  claim succeeds == @admits(row)
+
   @row_count += 1
   if row.size != @width {
     fail :wrong_width(row: @row_count, expected: @width, found: row.size)
@@ -49,39 +62,82 @@ internal fn Folder.admit(edit self, row: [Value]) fails RowError {
 
 // Adds the objects that are new in a row that has been admitted, unless it has a conflict.
 internal fn Folder.merge(edit self, row: [Value]) fails RowError {
-  places = @locate(row)
+  claim fails == has_conflict(@levels, old @tables, row)
+  claim if fails {
+    identical(@tables, old @tables)
+  } else {
+    is_merged(@levels, old @tables, @tables, row)
+  }
+
+  places = locate(@levels, @tables, row)
 
   // Every level is checked before any is changed.
   for index, level in @levels {
+    invariant every done in 0..index { not disagrees(@levels, @tables, row, done) }
+
     place = places[index] else continue
     if place == @tables[index].size { continue }
     if first_difference(@tables[index].value_at(place).values, row, level.field_columns)
         is some(field) {
+      prove disagrees(@levels, @tables, row, index)
       fail :conflict(@conflict(row, index, place, field))
     }
   }
 
-  for index, level in @levels {
-    if places[index] == @tables[index].size {
-      identity = identity_in(row, level, places) else panic("an object with a place is present")
-      @tables[index].put(identity, Object {
-        first_row: @row_count,
-        values: pick(row, level.field_columns),
-      })
-    }
-  }
+  add_new_objects(@levels, edit @tables, row, @row_count, places)
 }
 
 // Returns, for each level, the position of the row's object in its table, or none if the row has no
 // object there. A new object gets the position that it will have once it's added.
-fn Folder.locate(self, row: [Value]) -> List<Size?> {
+fn locate(levels: [Level], tables: [Table], row: [Value]) -> List<Size?> {
+  proved require tables.size == levels.size, is_top_down(levels), has_no_orphans(levels, tables)
+  claim result.size == levels.size
+  claim every index, place in result { is_place(levels, tables, row, index, place) }
+
   var places = List<Size?>()
-  for index, level in @levels {
+  for index, level in levels {
+    invariant places.size == index
+    invariant every done, place in places { is_place(levels, tables, row, done, place) }
+
     identity = identity_in(row, level, places)
-    places.push(identity.map(it => @tables[index].position(it) else @tables[index].size))
+    places.push(identity.map(it => tables[index].position(it) else tables[index].size))
   }
 
   places
+}
+
+fn add_new_objects(
+  levels: [Level],
+  edit tables: List<Table>,
+  row: [Value],
+  first_row: Int,
+  places: [Size?],
+) {
+  proved require tables.size == levels.size, is_top_down(levels), has_no_orphans(levels, tables)
+  proved require places.size == levels.size
+  proved require every index, place in places { is_place(levels, tables, row, index, place) }
+  proved require not has_conflict(levels, tables, row)
+  claim tables.size == levels.size and has_no_orphans(levels, tables)
+  claim is_merged(levels, old tables, tables, row)
+
+  for index, level in levels {
+    invariant tables.size == levels.size
+    invariant every done in 0..index { is_updated(levels, old tables, row, done, tables[done]) }
+    invariant every later in index..levels.size { identical(tables[later], (old tables)[later]) }
+
+    if places[index] == tables[index].size {
+      identity = identity_in(row, level, places) else panic("an object with a place is present")
+      tables[index].put(identity, Object { first_row, values: pick(row, level.field_columns) })
+    }
+
+    prove is_updated(levels, old tables, row, index, tables[index])
+  }
+
+  prove every index in 0..levels.size {
+    is_place(levels, old tables, row, index, find(levels, tables, row, index))
+  } by {
+    is_found_at_its_place(levels, old tables, tables, row, index)
+  }
 }
 
 // Returns none if the row has no object at this level. `places` has to cover the levels above.
@@ -92,13 +148,22 @@ fn identity_in(row: [Value], level: Level, places: [Size?]) -> Identity? {
 }
 
 fn is_all_null(row: [Value], columns: [Size]) -> Bool {
+  claim result == all_null(row, columns)
+
   columns.all(column => row[column] is :null)
 }
 
-fn pick(row: [Value], columns: [Size]) -> List<Value> { columns.map(column => row[column]) }
+fn pick(row: [Value], columns: [Size]) -> List<Value> {
+  claim result == cells(row, columns)
+
+  columns.map(column => row[column])
+}
 
 // Returns the position of the first value that isn't the same as its column of the row.
 fn first_difference(values: [Value], row: [Value], columns: [Size]) -> Size? {
+  require values.size == columns.size
+  claim (result is none) == (values == cells(row, columns))
+
   for index, column in columns {
     if values[index] != row[column] { return index }
   }

@@ -63,8 +63,16 @@ pub data Level {
   names: Frozen<Names>,
 }
 
-// Returns a shape's levels. The top one is first, and every other comes after its parent.
+// The top level is first, and every other comes after its parent.
+pub spec fn is_top_down(levels: [Level]) -> Bool {
+  every index, level in levels {
+    if level.parent is some(above) { above.level < index } else { index == 0 }
+  }
+}
+
 pub fn levels_of(shape: Shape, columns: [Str]) -> List<Level> fails ShapeError {
+  claim if succeeds { result.size > 0 and is_top_down(result) }
+
   var levels = List<Level>()
   add_levels(edit levels, shape, none, [], columns)
   levels
@@ -72,6 +80,10 @@ pub fn levels_of(shape: Shape, columns: [Str]) -> List<Level> fails ShapeError {
 
 fn add_levels(edit levels: List<Level>, shape: Shape, parent: Parent?, path: [Text], columns: [Str])
     fails ShapeError {
+  proved require is_top_down(levels)
+  proved require if parent is some(above) { above.level < levels.size } else { levels.is_empty() }
+  claim if succeeds { levels.size > old levels.size and is_top_down(levels) }
+
   if shape.key.is_empty() { fail :empty_key(path) }
 
   names = Names {
