@@ -27,6 +27,7 @@ pub unique type Folder {
 }
   claim @levels.size > 0 and @tables.size == @levels.size and is_top_down(@levels)
   claim has_no_orphans(@levels, @tables)
+  claim every identity, _ in @tables[0] { identity.parent == 0 }
 
 // `columns` names the values of each row, in order.
 pub fn Folder.new(shape: Shape, columns: [Str]) -> Folder fails ShapeError {
@@ -37,7 +38,7 @@ pub fn Folder.new(shape: Shape, columns: [Str]) -> Folder fails ShapeError {
 
 // Adds a row. A row that's refused adds nothing, so the caller may note the error and go on.
 pub fn Folder.push(edit self, row: [Value]) fails RowError {
-  claim fails == (not (old self).admits(row) or has_conflict(@levels, old @tables, row))
+  claim fails == (not (old self).admits(row) or (old self).conflicts_with(row))
   claim if fails {
     identical(@tables, old @tables)
   } else {
@@ -62,7 +63,7 @@ internal fn Folder.admit(edit self, row: [Value]) fails RowError {
 
 // Adds the objects that are new in a row that has been admitted, unless it has a conflict.
 internal fn Folder.merge(edit self, row: [Value]) fails RowError {
-  claim fails == has_conflict(@levels, old @tables, row)
+  claim fails == (old self).conflicts_with(row)
   claim if fails {
     identical(@tables, old @tables)
   } else {
@@ -204,6 +205,8 @@ internal fn Folder.last_parent_key(self) -> [Value]? {
 
 // Returns the parents, in the order of their first rows.
 pub fn Folder.finish(take self) -> List<Record> {
+  claim keys_of(result) == (old self).parent_keys()
+
   var folder = self
   folder.take_records()
 }
@@ -211,13 +214,26 @@ pub fn Folder.finish(take self) -> List<Record> {
 // Empties the tables into records. The last level goes first, so that a record has all of its own
 // children by the time it's moved into its parent.
 internal fn Folder.take_records(edit self) -> List<Record> {
+  claim keys_of(result) == (old self).parent_keys()
+  claim every table in @tables { table.size == 0 }
+
   var parents = List<List<Size>>(), records = List<List<Record>>()
   for index, level in @levels {
+    invariant records.size == index and @tables.size == @levels.size
+    invariant every done in 0..index { @tables[done].size == 0 }
+    invariant if index == 0 {
+      identical(@tables, old @tables)
+    } else {
+      keys_of(records[0]) == (old self).parent_keys()
+    }
+
     parents.push(@tables[index].map((identity, _) => identity.parent))
     records.push(into_records(replace(edit @tables[index], Table()), level))
   }
 
   for index in reverse 1..@levels.size {
+    invariant records.size == @levels.size and keys_of(records[0]) == (old self).parent_keys()
+
     above = @levels[index].parent else panic("only the first level has no parent")
     children = replace(edit records[index], [])
     adopt(edit records[above.level], above.list, children, parents[index])
@@ -227,6 +243,8 @@ internal fn Folder.take_records(edit self) -> List<Record> {
 }
 
 fn into_records(take table: Table, level: Level) -> List<Record> {
+  claim keys_of(result) == (old table).keys().map(identity => identity.key)
+
   var records = List<Record>()
   for (identity, object) in table.into_list() {
     records.push(Record.childless(level.names, identity.key, object.values))
@@ -237,5 +255,7 @@ fn into_records(take table: Table, level: Level) -> List<Record> {
 
 // Moves each child into a list of its parent, whose position `parent_of` gives.
 fn adopt(edit parents: List<Record>, list: Size, take children: List<Record>, parent_of: [Size]) {
+  claim keys_of(parents) == keys_of(old parents)
+
   for index, child in take children { parents[parent_of[index]].add_child(list, child) }
 }

@@ -14,6 +14,20 @@ internal spec fn Folder.admits(self, row: [Value]) -> Bool {
   row.size == @width and not all_null(row, @levels[0].key_columns)
 }
 
+internal spec fn Folder.key_in(self, row: [Value]) -> [Value] { cells(row, @levels[0].key_columns) }
+
+internal spec fn Folder.parent_keys(self) -> [List<Value>] {
+  @tables[0].keys().map(identity => identity.key)
+}
+
+internal spec fn Folder.conflicts_with(self, row: [Value]) -> Bool {
+  has_conflict(@levels, @tables, row)
+}
+
+internal spec fn Folder.has_same_objects(self, other: Folder) -> Bool {
+  identical(@tables, other.tables)
+}
+
 // Whether the row has an object at a level: neither its key nor any key above it is all null.
 spec fn is_present(levels: [Level], row: [Value], index: Int) -> Bool {
   decreases max(index, 0)
@@ -126,3 +140,5 @@ proof fn is_found_at_its_place(
     is_found_at_its_place(levels, before, after, row, above.level)
   }
 }
+
+spec fn keys_of(records: [Record]) -> [List<Value>] { records.map(record => record.key) }
