@@ -178,6 +178,8 @@ fn Folder.conflict(self, row: [Value], index: Size, place: Size, field: Size) ->
   var path = List<Text>(), keys = List<List<Value>>(), at = index
   keys.push(pick(row, @levels[at].key_columns))
   while @levels[at].parent is some(above) {
+    decreases at
+
     at = above.level
     path.push(@levels[at].names.lists[above.list])
     keys.push(pick(row, @levels[at].key_columns))
