@@ -17,3 +17,16 @@
 5. A row that is refused leaves nothing behind in the result.
 6. A stream refuses a parent key that is out of order, so I never get one parent in two pieces.
 7. Sorted rows give me the same records whether I stream them or fold them all at once.
+
+## Other rules that a user would notice
+- A row with several conflicts reports only the first: a parent before its children, and lists and
+  fields in the order that the shape gives them.
+- Row numbers count the rows that were refused, so they match positions in the input.
+- An error's message shows keys, but not the values of fields, which may be private.
+- A Stream refuses two different keys that tie in its order, such as "Bo" and "bo" when case is
+  ignored, since the database may interleave their rows.
+- Values of different kinds sort as bool, int, float, decimal, text, bytes, time and then null.
+- Every NaN is the same value, and sorts after the other floats. 0.0 and -0.0 are different values.
+- Two columns may have the same name, as long as the shape doesn't use it.
+- In JSON, fields come before lists. Bytes are base64, times are RFC 3339, and a float that isn't
+  finite is a string.
