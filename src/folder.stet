@@ -80,7 +80,6 @@ internal fn Folder.merge(edit self, row: [Value]) fails RowError {
     if place == @tables[index].size { continue }
     if first_difference(@tables[index].value_at(place).values, row, level.field_columns)
         is some(field) {
-      prove disagrees(@levels, @tables, row, index)
       fail :conflict(@conflict(row, index, place, field))
     }
   }
@@ -98,6 +97,8 @@ fn locate(levels: [Level], tables: [Table], row: [Value]) -> List<Size?> {
   var places = List<Size?>()
   for index, level in levels {
     invariant places.size == index
+
+    // A parent comes before its children, so its place is known by the time they need it.
     invariant every done, place in places { is_place(levels, tables, row, done, place) }
 
     identity = identity_in(row, level, places)
@@ -122,16 +123,12 @@ fn add_new_objects(
   claim is_merged(levels, old tables, tables, row)
 
   for index, level in levels {
-    invariant tables.size == levels.size
     invariant every done in 0..index { is_updated(levels, old tables, row, done, tables[done]) }
-    invariant every later in index..levels.size { identical(tables[later], (old tables)[later]) }
 
     if places[index] == tables[index].size {
       identity = identity_in(row, level, places) else panic("an object with a place is present")
       tables[index].put(identity, Object { first_row, values: pick(row, level.field_columns) })
     }
-
-    prove is_updated(levels, old tables, row, index, tables[index])
   }
 
   prove every index in 0..levels.size {
