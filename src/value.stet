@@ -30,6 +30,10 @@ Numeric is Equal
 pub fn Numeric.digits(self) -> Str { @number.source }
 
 pub fn Value.of_float(number: F64) -> Value {
+  // A number keeps every bit, so no two become one value, not even 0.0 and -0.0. All NaNs do.
+  claim result is :float(float)
+    and float.bits == if number.is_nan() { F64.nan().bits() } else { number.bits() }
+
   :float(Float { bits: if number.is_nan() { F64.nan().bits() } else { number.bits() } })
 }
 

@@ -48,6 +48,13 @@ test "every NaN is the same value" {
   expect Value.of_float(F64.nan()) == Value.of_float(F64.from_bits(0xfff8_0000_0000_0001))
 }
 
+test "0.0 and -0.0 are different values, which tie in the order" {
+  (zero, minus_zero) = (Value.of_float(0.0), Value.of_float(-0.0))
+  expect zero != minus_zero
+  expect minus_zero is :float(float) and 1.0 / float.number() == -F64.infinity()
+  expect not zero.is_before(minus_zero) and not minus_zero.is_before(zero)
+}
+
 test "a float and a decimal keep exactly what they were given" {
   expect Value.of_float(0.1) is :float(float) and float.number() == 0.1
   expect decimal("12.50") is :decimal(numeric) and numeric.digits() == "12.50"

@@ -1,0 +1,49 @@
+// Values that a database calls equal, or that print alike, but that are different values here.
+
+import rowfold { RowError, Shape, Stream, Value }
+
+fn decimal(digits: Str) -> Value { Value.of_decimal(digits) else panic("not a number") }
+
+// Each pair also ties in `ascending`.
+fn ties() -> List<(Value, Value)> {
+  [
+    (Value.of_float(0.0), Value.of_float(-0.0)),
+    (Value.of_float(-0.0), Value.of_float(0.0)),
+    (decimal("1.0"), decimal("1.00")),
+    (decimal("0"), decimal("-0")),
+  ]
+}
+
+fn alike() -> List<(Value, Value)> {
+  ties() + [
+    (Value.int(1), Value.of_float(1.0)),
+    (Value.int(1), decimal("1")),
+    (Value.text("a"), Value.bytes(['a'])),
+    (Value.text("a"), Value.text("a ")),
+    (Value.text(""), Value.null),
+  ]
+}
+
+test "values that are only alike are two keys" {
+  (a, b) = each(alike())
+
+  // The parent's column is in the child's key, so that a null there doesn't make it absent.
+  shape = Shape.keyed_by(["parent"]).list("children", Shape.keyed_by(["child", "parent"]))
+  parents = rowfold.fold(shape, ["parent", "child"], [[:int(1), a], [:int(1), b], [:int(1), a]])
+  expect parents[0].lists[0].map(child => child.key[0]) == [a, b]
+}
+
+test "values that are only alike disagree" {
+  (a, b) = each(alike())
+  shape = Shape.keyed_by(["id"]).field("x")
+  expect rowfold.fold(shape, ["id", "x"], [[:int(1), a], [:int(1), b]]) fails RowError.conflict(_)
+}
+
+test "a Stream refuses a key that ties with the current one, so that can't be split" {
+  (a, b) = each(ties())
+  var stream = Stream.new(Shape.keyed_by(["id"]), ["id"])
+  expect stream.push([a]) is none
+  expect stream.push([b]) fails :out_of_order(2, _, _)
+  expect stream.push([a]) is none
+  expect stream.finish()?.key == [a]
+}
