@@ -1,5 +1,5 @@
-// Folds millions of rows, and prints how long that took. Work that grew with the square of the
-// number of parents or children would never finish.
+// Folds millions of rows, prints how long that took, and checks every record. Work that grew with
+// the square of the number of parents or children would never finish.
 
 import rowfold { Folder, Record, Shape, Stream, Value }
 
@@ -25,10 +25,57 @@ fn Join.row(self, number: Int) -> List<Value> {
   ]
 }
 
-fn Join.check(self, order: Record) {
-  if order.lists[0].size != @items or order.lists[1].size != @payments {
-    panic("order {order.key} has the wrong number of children")
+// Checks the orders against the rows that `fold` below takes, which are in order if `stride` is 1.
+// Each order and child has to be the next one in its list when its first row comes.
+fn Join.check(self, orders: [Record], stride: Int) {
+  var places = List<Size?>.filled(@orders, none), found = 0
+  var items = ChildCheck.new(@orders, @items), payments = ChildCheck.new(@orders, @payments)
+  for step in 0..@row_count() {
+    row = @row(step * stride % @row_count())
+    number = id_in(row[0])
+    if places[number] is none {
+      places[number] = found
+      found += 1
+    }
+
+    order = orders[places[number] else panic("it was just given a place")]
+    if order.key != row[0..1] or order.values != row[1..2] { panic("order {number} is wrong") }
+    if order.lists[0].size != @items or order.lists[1].size != @payments {
+      panic("order {number} has the wrong number of children")
+    }
+
+    items.visit(number, order.lists[0], row[2..4])
+    payments.visit(number, order.lists[1], row[4..6])
   }
+
+  if orders.size != @orders { panic("the number of orders is wrong") }
+}
+
+// Which children of one list have had a row so far, and how many that is for each order.
+type ChildCheck { per_order: Int, is_seen: List<Bool>, counts: List<Int> }
+
+fn ChildCheck.new(orders: Int, per_order: Int) -> ChildCheck {
+  ChildCheck {
+    per_order,
+    is_seen: List.filled(orders * per_order, false),
+    counts: List.filled(orders, 0),
+  }
+}
+
+// `cells` is a child's key and then its field.
+fn ChildCheck.visit(edit self, order: Int, children: [Record], cells: [Value]) {
+  if replace(edit @is_seen[order * @per_order + id_in(cells[0])], true) { return }
+  child = children[@counts[order]]
+  if child.key != cells[..1] or child.values != cells[1..] {
+    panic("child {@counts[order]} of order {order} is wrong")
+  }
+
+  @counts[order] += 1
+}
+
+fn id_in(cell: Value) -> Int {
+  :int(id) = cell else panic("an id is an int")
+  id
 }
 
 fn shape() -> Shape {
@@ -39,34 +86,32 @@ fn shape() -> Shape {
 }
 
 // Takes every row once, in steps of `stride`, which must share no factor with the number of rows.
-fn fold(join: Join, stride: Int) -> Int {
+fn fold(join: Join, stride: Int) -> List<Record> {
   var folder = Folder.new(shape(), columns)
   for step in 0..join.row_count() { folder.push(join.row(step * stride % join.row_count())) }
-  orders = folder.finish()
-  for order in orders { join.check(order) }
-  orders.size
+  folder.finish()
 }
 
-fn stream(join: Join) -> Int {
-  var sorted = Stream.new(shape(), columns), count = 0
+fn stream(join: Join) -> List<Record> {
+  var sorted = Stream.new(shape(), columns), orders = List<Record>()
   for number in 0..join.row_count() {
-    order = sorted.push(join.row(number)) else continue
-    join.check(order)
-    count += 1
+    if sorted.push(join.row(number)) is some(order) { orders.push(order) }
   }
 
-  join.check(sorted.finish() else return count)
-  count + 1
+  if sorted.finish() is some(order) { orders.push(order) }
+  orders
 }
 
 fn time(
   title: Str,
   join: Join,
-  count_orders: fn() -> Int fails rowfold.ShapeError | rowfold.RowError,
+  stride: Int,
+  make_orders: fn() -> List<Record> fails rowfold.ShapeError | rowfold.RowError,
 ) {
   start = Clock.monotonic()
-  if count_orders() != join.orders { panic("{title}: the number of orders is wrong") }
+  orders = make_orders()
   Console.print("{title}, {join}: {Clock.monotonic() - start}")
+  join.check(orders, stride)
 }
 
 fn main() {
@@ -77,8 +122,8 @@ fn main() {
   ]
 
   for join in joins {
-    time("stream", join, () => stream(join))
-    time("fold sorted", join, () => fold(join, 1))
-    time("fold scattered", join, () => fold(join, 500_009))
+    time("stream", join, 1, () => stream(join))
+    time("fold sorted", join, 1, () => fold(join, 1))
+    time("fold scattered", join, 500_009, () => fold(join, 500_009))
   }
 }
