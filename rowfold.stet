@@ -33,7 +33,15 @@ pub fn fold(shape: Shape, columns: [Str], rows: [List<Value>]) -> List<Record>
 
 // Whether key `a` is strictly before key `b` in `order by k1, k2, …`, with nulls last and text in
 // the order of its bytes. It's what a Stream expects, unless it's given another order.
-pub fn ascending(a: [Value], b: [Value]) -> Bool { value.ascending(a, b) }
+pub fn ascending(a: [Value], b: [Value]) -> Bool {
+  claim result == value.key_sorts_before(a, b)
+
+  value.ascending(a, b)
+}
 
 // The reverse of `ascending`, as in `order by k1 desc, k2 desc, …`, with nulls first.
-pub fn descending(a: [Value], b: [Value]) -> Bool { value.ascending(b, a) }
+pub fn descending(a: [Value], b: [Value]) -> Bool {
+  claim result == value.key_sorts_before(b, a)
+
+  value.ascending(b, a)
+}

@@ -1,5 +1,7 @@
 // The values that a row holds, and the order that keys are sorted in.
 
+part value_spec
+
 import json
 
 // One cell of a row. Two values are the same only if they're of the same kind and exactly alike,
@@ -70,6 +72,8 @@ pub fn Value.write_json(self, edit out: Text) {
 // Whether this value sorts strictly before `other`. Numbers and times go by their size, and text by
 // its bytes. NaN follows every other float. Different kinds go by `rank`, so null is last.
 pub fn Value.is_before(self, other: Value) -> Bool {
+  claim result == sorts_before(self, other)
+
   match (self, other) {
     (:bool(a), :bool(b)) => a < b
     (:int(a), :int(b)) => a < b
@@ -104,8 +108,11 @@ table rank(value: Value) -> Int {
 // Whether key `a` is strictly before key `b` in `order by k1, k2, …`, with nulls last.
 pub fn ascending(a: [Value], b: [Value]) -> Bool {
   require a.size == b.size
+  claim result == key_sorts_before(a, b)
 
   for column, value in a {
+    invariant key_sorts_before(a, b) == key_sorts_before(a[column..], b[column..])
+
     if value.is_before(b[column]) { return true }
     if b[column].is_before(value) { return false }
   }

@@ -60,6 +60,23 @@ test "a float and a decimal keep exactly what they were given" {
   expect decimal("12.50") is :decimal(numeric) and numeric.digits() == "12.50"
 }
 
+// The proofs about the order take std's comparison of decimals on trust.
+test "decimals sort by their exact size, however they are written" {
+  var written = List<(Int, Value)>()
+  for hundredths in [-1000, -101, -100, -99, -1, 0, 1, 9, 10, 99, 100, 101, 950, 1000] {
+    sign = if hundredths < 0 { "-" } else { "" }
+    plain = "{sign}{hundredths.abs() / 100}.{(hundredths.abs() % 100).zero_pad(2)}"
+    for digits in [plain, "{plain}00", "{plain}E+0", "{hundredths}e-2", "{hundredths * 10}.0e-3"] {
+      written.push((hundredths, decimal(digits)))
+    }
+  }
+
+  written.push((0, decimal("-0e5")))
+  for (i, a) in written {
+    for (j, b) in written { expect a.is_before(b) == (i < j) }
+  }
+}
+
 test "a decimal that isn't a number is refused" {
   expect Value.of_decimal(each("", "1,5", " 1", "NaN", "1e9999999999999999")) is none
 }
