@@ -1,5 +1,7 @@
 // The nesting that a user asks for, and how it's matched to the columns of their rows.
 
+part shape_spec
+
 // One level of the nesting: the columns that identify an object, the columns that fill it, and the
 // shapes of its child lists.
 pub type Shape { key: List<Text>, fields: List<Field>, lists: List<ChildList> }
@@ -61,17 +63,12 @@ pub data Level {
   key_columns: List<Size>,
   field_columns: List<Size>,
   names: Frozen<Names>,
-}
-
-// The top level is first, and every other comes after its parent.
-pub spec fn is_top_down(levels: [Level]) -> Bool {
-  every index, level in levels {
-    if level.parent is some(above) { above.level < index } else { index == 0 }
-  }
+  shape: ProofOnly<Shape>,
 }
 
 pub fn levels_of(shape: Shape, columns: [Str]) -> List<Level> fails ShapeError {
-  claim if succeeds { result.size > 0 and is_top_down(result) }
+  claim succeeds == shape.fits(columns)
+  claim if succeeds { is_layout(result, columns) and result[0].shape == shape }
 
   var levels = List<Level>()
   add_levels(edit levels, shape, none, [], columns)
@@ -80,9 +77,24 @@ pub fn levels_of(shape: Shape, columns: [Str]) -> List<Level> fails ShapeError {
 
 fn add_levels(edit levels: List<Level>, shape: Shape, parent: Parent?, path: [Text], columns: [Str])
     fails ShapeError {
-  proved require is_top_down(levels)
-  proved require if parent is some(above) { above.level < levels.size } else { levels.is_empty() }
-  claim if succeeds { levels.size > old levels.size and is_top_down(levels) }
+  spec start = old levels.size
+
+  proved require is_partial_layout(levels, columns)
+  proved require if parent is some(above) {
+    fills(levels, above, shape) and not has_level_under(levels, above.level, above.list)
+  } else {
+    levels.is_empty()
+  }
+
+  claim succeeds == shape.fits(columns)
+  claim if succeeds {
+    is_partial_layout(levels, columns)
+      and levels.size > start
+      and identical(levels[..start], old levels)
+      and levels[start].parent == parent
+      and levels[start].shape == shape
+      and is_branch(levels, start)
+  }
 
   if shape.key.is_empty() { fail :empty_key(path) }
 
@@ -91,11 +103,7 @@ fn add_levels(edit levels: List<Level>, shape: Shape, parent: Parent?, path: [Te
     lists: shape.lists.map(list => list.name),
   }
 
-  var seen = Set<Text>()
-  for name in names.fields + names.lists {
-    if seen.has(name) { fail :repeated_name(path, name) }
-    seen.add(name)
-  }
+  if first_repeat(names.fields + names.lists) is some(name) { fail :repeated_name(path, name) }
 
   level = levels.size
   levels.push(Level {
@@ -103,16 +111,48 @@ fn add_levels(edit levels: List<Level>, shape: Shape, parent: Parent?, path: [Te
     key_columns: shape.key.map(column => position_of(column, columns)),
     field_columns: shape.fields.map(field => position_of(field.column, columns)),
     names: Frozen.of(names),
+    shape: proof_only(shape),
   })
 
+  prove every column in shape.key { is_named_once(column, columns) }
+  prove every field in shape.fields { is_named_once(field.column, columns) }
   for list, child in shape.lists {
+    invariant is_partial_layout(levels, columns) and levels.size > level
+    invariant identical(levels[..level], old levels)
+    invariant levels[level].parent == parent and levels[level].shape == shape
+    invariant every done in 0..list { shape.lists[done].shape.fits(columns) }
+    invariant every done in 0..list { has_level_under(levels, level, done) }
+    invariant every below in level + 1..levels.size {
+      has_its_lists(levels, below)
+        and levels[below].parent is some(above)
+        and (above.level > level or (above.level == level and above.list < list))
+    }
+
     add_levels(edit levels, child.shape, Parent { level, list }, path + [child.name], columns)
   }
+}
+
+fn first_repeat(names: [Text]) -> Text? {
+  claim (result is none) == has_no_repeats(names)
+
+  var seen = Set<Text>()
+  for at, name in names {
+    invariant has_no_repeats(names[..at])
+    invariant every other: Text { seen.has(other) == names[..at].has(other) }
+
+    if seen.has(name) { return name }
+    seen.add(name)
+  }
+
+  none
 }
 
 // A join often has several columns named "id". That's only refused if the shape uses one, since
 // picking either could fill a child with its parent's values.
 fn position_of(column: Str, columns: [Str]) -> Size fails ShapeError {
+  claim succeeds == is_named_once(column, columns)
+  claim if succeeds { result == column_number(column, columns) }
+
   position = columns.find(column) else fail :unknown_column(column)
   if columns[position + 1..].has(column) { fail :ambiguous_column(column) }
   position

@@ -1,0 +1,95 @@
+// What a shape asks for, and what it means for a list of levels to say the same.
+
+part of shape
+
+// Whether a shape can be used with rows that have these columns.
+pub spec fn Shape.fits(self, columns: [Str]) -> Bool {
+  not @key.is_empty()
+    and has_no_repeats(@field_names() + @list_names())
+    and (every column in @key { is_named_once(column, columns) })
+    and (every field in @fields { is_named_once(field.column, columns) })
+    and every list in @lists { list.shape.fits(columns) }
+}
+
+spec fn is_named_once(column: Str, columns: [Str]) -> Bool { columns.count_of(column) == 1 }
+
+pub spec fn has_no_repeats<T: Exact + Equal>(items: [T]) -> Bool {
+  every later in 0..items.size {
+    every earlier in 0..later { items[earlier] != items[later] }
+  }
+}
+
+spec fn column_number(column: Str, columns: [Str]) -> Size { columns.find(column) else 0 }
+
+pub spec fn Shape.key_columns(self, columns: [Str]) -> [Size] {
+  @key.map(column => column_number(column, columns))
+}
+
+pub spec fn Shape.field_columns(self, columns: [Str]) -> [Size] {
+  @fields.map(field => column_number(field.column, columns))
+}
+
+pub spec fn Shape.field_names(self) -> [Text] { @fields.map(field => field.name) }
+pub spec fn Shape.list_names(self) -> [Text] { @lists.map(list => list.name) }
+
+// There's one level for the top shape and one for each list in it, and each says what its shape
+// does.
+pub spec fn is_layout(levels: [Level], columns: [Str]) -> Bool {
+  levels.size > 0
+    and is_partial_layout(levels, columns)
+    and every index in 0..levels.size { has_its_lists(levels, index) }
+}
+
+// The same, except that some lists may not have their levels yet.
+spec fn is_partial_layout(levels: [Level], columns: [Str]) -> Bool {
+  is_tree(levels) and every level in levels {
+    level.key_columns == level.shape.key_columns(columns)
+      and level.field_columns == level.shape.field_columns(columns)
+      and level.names.fields == level.shape.field_names()
+      and level.names.lists == level.shape.list_names()
+      and (level.parent is not some(above) or fills(levels, above, level.shape))
+  }
+}
+
+// Each level but the first fills a list of an earlier one, and no two fill the same list.
+pub spec fn is_tree(levels: [Level]) -> Bool {
+  is_top_down(levels) and every later, level in levels {
+    (every earlier in 0..later { levels[earlier].parent != level.parent })
+      and if level.parent is some(above) { above.list < levels[above.level].names.lists.size }
+  }
+}
+
+// The top level is first, and every other comes after its parent.
+pub spec fn is_top_down(levels: [Level]) -> Bool {
+  every index, level in levels {
+    if level.parent is some(above) { above.level < index } else { index == 0 }
+  }
+}
+
+// Whether `shape` is the one that was given for this list.
+spec fn fills(levels: [Level], above: Parent, shape: Shape) -> Bool {
+  levels.get(above.level) is some(level)
+    and level.shape.lists.get(above.list) is some(list)
+    and list.shape == shape
+}
+
+pub spec fn Level.is_under(self, index: Int, list: Int) -> Bool {
+  @parent is some(above) and above.level == index and above.list == list
+}
+
+spec fn has_level_under(levels: [Level], index: Int, list: Int) -> Bool {
+  any level in levels { level.is_under(index, list) }
+}
+
+spec fn has_its_lists(levels: [Level], index: Int) -> Bool {
+  levels.get(index) is some(level)
+    and every list in 0..level.shape.lists.size { has_level_under(levels, index, list) }
+}
+
+// The levels from `start` on are one shape and all that's in it.
+spec fn is_branch(levels: [Level], start: Int) -> Bool {
+  every index in max(start, 0)..levels.size {
+    has_its_lists(levels, index)
+      and (index == start or (levels[index].parent is some(above) and above.level >= start))
+  }
+}
