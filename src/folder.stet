@@ -3,11 +3,11 @@
 // Each level of the shape has one flat table of its objects, so a row costs one lookup for each
 // level however many children there are. The tables are only nested into records at the end.
 
-part folder_spec
+part folder_spec, nesting_spec
 
 import ./record { Record }
 import ./row_error { Conflict, RowError }
-import ./shape { Level, Shape, ShapeError, is_top_down, levels_of }
+import ./shape { Level, Shape, ShapeError, is_top_down, is_tree, levels_of }
 import ./value { Value }
 
 // `parent` is a position in the table of the level above, and is 0 at the top level.
@@ -25,7 +25,7 @@ pub unique type Folder {
   tables: List<Table>,
   pub readonly row_count: Int = 0,
 }
-  claim @levels.size > 0 and @tables.size == @levels.size and is_top_down(@levels)
+  claim @levels.size > 0 and @tables.size == @levels.size and is_tree(@levels)
   claim has_no_orphans(@levels, @tables)
   claim every identity, _ in @tables[0] { identity.parent == 0 }
 
@@ -214,35 +214,43 @@ pub fn Folder.finish(take self) -> List<Record> {
 // children by the time it's moved into its parent.
 internal fn Folder.take_records(edit self) -> List<Record> {
   claim keys_of(result) == (old self).parent_keys()
+  claim are_nested(@levels, old @tables, 0, result)
   claim every table in @tables { table.size == 0 }
 
   var parents = List<List<Size>>(), records = List<List<Record>>()
   for index, level in @levels {
-    invariant records.size == index and @tables.size == @levels.size
-    invariant every done in 0..index { @tables[done].size == 0 }
-    invariant if index == 0 {
-      identical(@tables, old @tables)
-    } else {
-      keys_of(records[0]) == (old self).parent_keys()
+    invariant records.size == index and parents.size == index and @tables.size == @levels.size
+    invariant every done in 0..index {
+      @tables[done].size == 0
+        and parents[done] == parents_in((old @tables)[done])
+        and are_childless(records[done], (old @tables)[done], @levels[done])
     }
+
+    invariant every left in index..@levels.size { identical(@tables[left], (old @tables)[left]) }
 
     parents.push(@tables[index].map((identity, _) => identity.parent))
     records.push(into_records(replace(edit @tables[index], Table()), level))
   }
 
   for index in reverse 1..@levels.size {
-    invariant records.size == @levels.size and keys_of(records[0]) == (old self).parent_keys()
+    invariant records.size == @levels.size
+    invariant every left in 0..index {
+      are_nested_from(@levels, old @tables, left, records[left], index)
+    }
 
     above = @levels[index].parent else panic("only the first level has no parent")
+    spec before = records
     children = replace(edit records[index], [])
     adopt(edit records[above.level], above.list, children, parents[index])
+    proof adopting_nests(@levels, old @tables, index, before, records)
   }
 
+  proof nesting_is_done(@levels, old @tables, 0, records[0])
   replace(edit records[0], [])
 }
 
 fn into_records(take table: Table, level: Level) -> List<Record> {
-  claim keys_of(result) == (old table).keys().map(identity => identity.key)
+  claim are_childless(result, old table, level)
 
   var records = List<Record>()
   for (identity, object) in table.into_list() {
@@ -254,7 +262,12 @@ fn into_records(take table: Table, level: Level) -> List<Record> {
 
 // Moves each child into a list of its parent, whose position `parent_of` gives.
 fn adopt(edit parents: List<Record>, list: Size, take children: List<Record>, parent_of: [Size]) {
-  claim keys_of(parents) == keys_of(old parents)
+  proved require parent_of.size == children.size
+  claim have_adopted(old parents, parents, list, old children, parent_of)
 
-  for index, child in take children { parents[parent_of[index]].add_child(list, child) }
+  for index, child in take children {
+    invariant have_adopted(old parents, parents, list, old children, parent_of[..index])
+
+    parents[parent_of[index]].add_child(list, child)
+  }
 }

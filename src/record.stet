@@ -7,7 +7,7 @@ import ./value { Value }
 // An object, with its fields and its lists of children. `values` and `lists` are in the order that
 // the shape named them.
 pub type Record {
-  names: Frozen<Names>,
+  internal readonly names: Frozen<Names>,
   pub readonly key: List<Value>,
   pub readonly values: List<Value>,
   pub readonly lists: List<List<Record>>,
