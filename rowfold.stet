@@ -5,6 +5,7 @@ pub module
 import ./src/folder
 import ./src/record
 import ./src/row_error
+import ./src/rules
 import ./src/shape as shapes
 import ./src/stream
 import ./src/value
@@ -26,8 +27,15 @@ pub type Stream = stream.Stream
 // values of each row. To carry on past a bad row, or to avoid holding all the rows, use a Folder.
 pub fn fold(shape: Shape, columns: [Str], rows: [List<Value>]) -> List<Record>
     fails ShapeError | RowError {
+  claim if succeeds { rules.is_fold(shape, columns, rows, result) }
+
   var folding = Folder.new(shape, columns)
-  for row in rows { folding.push(row) }
+  for done, row in rows {
+    invariant folding.shape == shape and folding.columns == columns and folding.rows == rows[..done]
+
+    folding.push(row)
+  }
+
   folding.finish()
 }
 

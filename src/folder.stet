@@ -3,11 +3,12 @@
 // Each level of the shape has one flat table of its objects, so a row costs one lookup for each
 // level however many children there are. The tables are only nested into records at the end.
 
-part folder_spec, nesting_spec
+part folder_spec, history_spec, nesting_spec
 
 import ./record { Record }
 import ./row_error { Conflict, RowError }
-import ./shape { Level, Shape, ShapeError, is_top_down, is_tree, levels_of }
+import ./rules { Row, all_null, cells, first_keys, is_filled_from, is_fold, keys_of, rows_with }
+import ./shape { Level, Shape, ShapeError, is_layout, is_top_down, is_tree, levels_of }
 import ./value { Value }
 
 // `parent` is a position in the table of the level above, and is 0 at the top level.
@@ -24,16 +25,34 @@ pub unique type Folder {
   levels: List<Level>,
   tables: List<Table>,
   pub readonly row_count: Int = 0,
+  // What the Folder was given, which only claims can read. `rows` has those that it accepted.
+  pub readonly shape: ProofOnly<Shape>,
+  pub readonly columns: ProofOnly<List<Str>>,
+  pub readonly rows: ProofOnly<List<Row>> = proof_only([]),
 }
   claim @levels.size > 0 and @tables.size == @levels.size and is_tree(@levels)
+  claim is_layout(@levels, @columns) and @levels[0].shape == @shape and @width == @columns.size
+  claim stores(@levels, @tables, @rows)
   claim has_no_orphans(@levels, @tables)
   claim every identity, _ in @tables[0] { identity.parent == 0 }
 
 // `columns` names the values of each row, in order.
 pub fn Folder.new(shape: Shape, columns: [Str]) -> Folder fails ShapeError {
+  claim succeeds == shape.fits(columns)
+  claim if succeeds {
+    result.shape == shape and result.columns == columns and result.rows == []
+  }
+
   levels = levels_of(shape, columns)
   tables = List.filled(levels.size, Table())
-  Folder { width: columns.size, levels, tables }
+  proof stores_nothing(levels, tables)
+  Folder {
+    width: columns.size,
+    levels,
+    tables,
+    shape: proof_only(shape),
+    columns: proof_only(columns),
+  }
 }
 
 // Adds a row. A row that's refused adds nothing, so the caller may note the error and go on.
@@ -44,6 +63,8 @@ pub fn Folder.push(edit self, row: [Value]) fails RowError {
   } else {
     is_merged(@levels, old @tables, @tables, row)
   }
+
+  claim @rows == if succeeds { old @rows + [row] } else { old @rows }
 
   @admit(row)
   @merge(row)
@@ -70,6 +91,8 @@ internal fn Folder.merge(edit self, row: [Value]) fails RowError {
     is_merged(@levels, old @tables, @tables, row)
   }
 
+  claim @rows == if succeeds { old @rows + [row] } else { old @rows }
+
   places = locate(@levels, @tables, row)
 
   // Every level is checked before any is changed.
@@ -85,6 +108,8 @@ internal fn Folder.merge(edit self, row: [Value]) fails RowError {
   }
 
   add_new_objects(@levels, edit @tables, row, @row_count, places)
+  proof merging_stores(@levels, old @tables, @tables, @rows, row)
+  @rows = proof_only(@rows + [row])
 }
 
 // Returns, for each level, the position of the row's object in its table, or none if the row has no
@@ -204,7 +229,7 @@ internal fn Folder.last_parent_key(self) -> [Value]? {
 
 // Returns the parents, in the order of their first rows.
 pub fn Folder.finish(take self) -> List<Record> {
-  claim keys_of(result) == (old self).parent_keys()
+  claim is_fold(old @shape, old @columns, old @rows, result)
 
   var folder = self
   folder.take_records()
@@ -214,8 +239,8 @@ pub fn Folder.finish(take self) -> List<Record> {
 // children by the time it's moved into its parent.
 internal fn Folder.take_records(edit self) -> List<Record> {
   claim keys_of(result) == (old self).parent_keys()
-  claim are_nested(@levels, old @tables, 0, result)
-  claim every table in @tables { table.size == 0 }
+  claim is_fold(@shape, @columns, old @rows, result)
+  claim @rows == [] and every table in @tables { table.size == 0 }
 
   var parents = List<List<Size>>(), records = List<List<Record>>()
   for index, level in @levels {
@@ -246,6 +271,9 @@ internal fn Folder.take_records(edit self) -> List<Record> {
   }
 
   proof nesting_is_done(@levels, old @tables, 0, records[0])
+  proof nesting_is_fold(@levels, old @tables, @columns, @rows, records[0])
+  proof stores_nothing(@levels, @tables)
+  @rows = proof_only([])
   replace(edit records[0], [])
 }
 

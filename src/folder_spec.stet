@@ -2,14 +2,6 @@
 
 part of folder
 
-spec fn cells(row: [Value], columns: [Size]) -> [Value] {
-  columns.map(column => row.get(column) else :null)
-}
-
-spec fn all_null(row: [Value], columns: [Size]) -> Bool {
-  every cell in cells(row, columns) { cell is :null }
-}
-
 internal spec fn Folder.admits(self, row: [Value]) -> Bool {
   row.size == @width and not all_null(row, @levels[0].key_columns)
 }
@@ -140,5 +132,3 @@ proof fn is_found_at_its_place(
     is_found_at_its_place(levels, before, after, row, above.level)
   }
 }
-
-spec fn keys_of(records: [Record]) -> [List<Value>] { records.map(record => record.key) }

@@ -4,10 +4,10 @@ part shape_spec
 
 // One level of the nesting: the columns that identify an object, the columns that fill it, and the
 // shapes of its child lists.
-pub type Shape { key: List<Text>, fields: List<Field>, lists: List<ChildList> }
+pub type Shape { key: List<Text>, fields: List<Field>, internal readonly lists: List<ChildList> }
 
 type Field { name: Text, column: Text }
-type ChildList { name: Text, shape: Shape }
+internal data ChildList { name: Text, shape: Shape }
 
 // Starts a level whose objects are identified by these columns. A child's key only has to be unique
 // under its parent. Leave the parent's columns out of it, or it will never be all null.

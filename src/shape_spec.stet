@@ -19,13 +19,13 @@ pub spec fn has_no_repeats<T: Exact + Equal>(items: [T]) -> Bool {
   }
 }
 
-spec fn column_number(column: Str, columns: [Str]) -> Size { columns.find(column) else 0 }
+spec fn column_number(column: Str, columns: [Str]) -> Int { columns.find(column) else 0 }
 
-pub spec fn Shape.key_columns(self, columns: [Str]) -> [Size] {
+pub spec fn Shape.key_columns(self, columns: [Str]) -> [Int] {
   @key.map(column => column_number(column, columns))
 }
 
-pub spec fn Shape.field_columns(self, columns: [Str]) -> [Size] {
+pub spec fn Shape.field_columns(self, columns: [Str]) -> [Int] {
   @fields.map(field => column_number(field.column, columns))
 }
 

@@ -1,0 +1,62 @@
+// The rules of SPEC.md and NOTES.md as definitions for claims. They speak only of what a caller
+// has: a shape, the columns' names, rows and records. None of them is compiled.
+
+import ./record { Record }
+import ./shape { Shape, has_no_repeats }
+import ./value { Value }
+
+pub type Row = List<Value>
+
+// Whether `records` is what these rows fold into. There's one record for each key, in order of
+// first appearance. It has the values that every row with its key has, and each of its lists is
+// what just those rows fold into.
+pub spec fn is_fold(shape: Shape, columns: [Str], rows: [Row], records: [Record]) -> Bool {
+  keys_of(records) == first_keys(rows, shape.key_columns(columns)) and every record in records {
+    own_rows = rows_with(rows, shape.key_columns(columns), record.key)
+    is_filled_from(shape, columns, own_rows, record)
+      and every at, list in shape.lists { is_fold(list.shape, columns, own_rows, record.lists[at]) }
+  }
+}
+
+pub spec fn is_filled_from(shape: Shape, columns: [Str], rows: [Row], record: Record) -> Bool {
+  record.names.fields == shape.field_names()
+    and record.names.lists == shape.list_names()
+    and record.lists.size == shape.lists.size
+    and every row in rows { record.values == cells(row, shape.field_columns(columns)) }
+}
+
+// The keys that aren't all null, once each, in order of first appearance.
+pub spec fn first_keys(rows: [Row], key_columns: [Int]) -> [List<Value>] {
+  last = rows.last() else return []
+  earlier = first_keys(rows[..rows.size - 1], key_columns)
+  key = cells(last, key_columns)
+  if all_null(last, key_columns) or earlier.has(key) { earlier } else { earlier + [key] }
+}
+
+pub spec fn rows_with(rows: [Row], key_columns: [Int], key: [Value]) -> [Row] {
+  rows.filter(row => cells(row, key_columns) == key)
+}
+
+pub spec fn keys_of(records: [Record]) -> [List<Value>] { records.map(record => record.key) }
+
+pub spec fn cells(row: [Value], columns: [Int]) -> [Value] {
+  columns.map(column => row.get(column) else :null)
+}
+
+pub spec fn all_null(row: [Value], columns: [Int]) -> Bool {
+  every cell in cells(row, columns) { cell is :null }
+}
+
+pub proof fn first_keys_are_the_keys(rows: [Row], key_columns: [Int]) {
+  claim every key in first_keys(rows, key_columns) {
+    any row in rows {
+      cells(row, key_columns) == key and not all_null(row, key_columns)
+    }
+  }
+
+  claim every row in rows {
+    all_null(row, key_columns) or first_keys(rows, key_columns).has(cells(row, key_columns))
+  }
+
+  claim has_no_repeats(first_keys(rows, key_columns))
+}
