@@ -27,11 +27,15 @@ pub type Stream = stream.Stream
 // values of each row. To carry on past a bad row, or to avoid holding all the rows, use a Folder.
 pub fn fold(shape: Shape, columns: [Str], rows: [List<Value>]) -> List<Record>
     fails ShapeError | RowError {
+  claim succeeds
+    == (shape.fits(columns)
+      and every at, row in rows { rules.may_follow(shape, columns, rows[..at], row) })
   claim if succeeds { rules.is_fold(shape, columns, rows, result) }
 
   var folding = Folder.new(shape, columns)
   for done, row in rows {
     invariant folding.shape == shape and folding.columns == columns and folding.rows == rows[..done]
+    invariant every at in 0..done { rules.may_follow(shape, columns, rows[..at], rows[at]) }
 
     folding.push(row)
   }

@@ -3,7 +3,7 @@
 // Each level of the shape has one flat table of its objects, so a row costs one lookup for each
 // level however many children there are. The tables are only nested into records at the end.
 
-part folder_spec, history_spec, nesting_spec
+part conflict_spec, folder_spec, history_spec, nesting_spec
 
 import ./record { Record }
 import ./row_error { Conflict, RowError }
@@ -58,6 +58,7 @@ pub fn Folder.new(shape: Shape, columns: [Str]) -> Folder fails ShapeError {
 // Adds a row. A row that's refused adds nothing, so the caller may note the error and go on.
 pub fn Folder.push(edit self, row: [Value]) fails RowError {
   claim fails == (not (old self).admits(row) or (old self).conflicts_with(row))
+  claim succeeds == rules.may_follow(@shape, @columns, old @rows, row)
   claim if fails {
     identical(@tables, old @tables)
   } else {
@@ -73,6 +74,7 @@ pub fn Folder.push(edit self, row: [Value]) fails RowError {
 // Counts a row, and refuses it unless it has the right width and a parent.
 internal fn Folder.admit(edit self, row: [Value]) fails RowError {
   claim succeeds == @admits(row)
+  claim succeeds == rules.is_well_formed(@shape, @columns, row)
 
   @row_count += 1
   if row.size != @width {
@@ -85,6 +87,7 @@ internal fn Folder.admit(edit self, row: [Value]) fails RowError {
 // Adds the objects that are new in a row that has been admitted, unless it has a conflict.
 internal fn Folder.merge(edit self, row: [Value]) fails RowError {
   claim fails == (old self).conflicts_with(row)
+  claim fails == rules.contradicts(@shape, @columns, old @rows, row)
   claim if fails {
     identical(@tables, old @tables)
   } else {
@@ -93,6 +96,7 @@ internal fn Folder.merge(edit self, row: [Value]) fails RowError {
 
   claim @rows == if succeeds { old @rows + [row] } else { old @rows }
 
+  proof conflict_is_with_a_row(@levels, @tables, @columns, @rows, row)
   places = locate(@levels, @tables, row)
 
   // Every level is checked before any is changed.

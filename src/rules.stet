@@ -25,6 +25,27 @@ pub spec fn is_filled_from(shape: Shape, columns: [Str], rows: [Row], record: Re
     and every row in rows { record.values == cells(row, shape.field_columns(columns)) }
 }
 
+// Whether a row may be added to those that were accepted before it.
+pub spec fn may_follow(shape: Shape, columns: [Str], earlier: [Row], row: [Value]) -> Bool {
+  is_well_formed(shape, columns, row) and not contradicts(shape, columns, earlier, row)
+}
+
+pub spec fn is_well_formed(shape: Shape, columns: [Str], row: [Value]) -> Bool {
+  row.size == columns.size and not all_null(row, shape.key_columns(columns))
+}
+
+pub spec fn contradicts(shape: Shape, columns: [Str], earlier: [Row], row: [Value]) -> Bool {
+  any other in earlier { disagree(shape, columns, other, row) }
+}
+
+// Whether two rows have the same object, and differ in its fields or disagree about a child of it.
+pub spec fn disagree(shape: Shape, columns: [Str], a: [Value], b: [Value]) -> Bool {
+  not all_null(a, shape.key_columns(columns))
+    and cells(a, shape.key_columns(columns)) == cells(b, shape.key_columns(columns))
+    and (cells(a, shape.field_columns(columns)) != cells(b, shape.field_columns(columns))
+      or any list in shape.lists { disagree(list.shape, columns, a, b) })
+}
+
 // The keys that aren't all null, once each, in order of first appearance.
 pub spec fn first_keys(rows: [Row], key_columns: [Int]) -> [List<Value>] {
   last = rows.last() else return []

@@ -1,0 +1,93 @@
+// Why comparing a row with the stored objects is the same as comparing it with every earlier row.
+
+part of folder
+
+proof fn conflict_is_with_a_row(
+  levels: [Level],
+  tables: [Table],
+  columns: [Str],
+  rows: [Row],
+  row: Row,
+) {
+  require is_layout(levels, columns), stores(levels, tables, rows)
+  claim has_conflict(levels, tables, row) == rules.contradicts(levels[0].shape, columns, rows, row)
+
+  prove tables.size == levels.size
+      and every earlier in rows { is_stored(levels, tables, earlier) } by {
+    unfold stores(levels, tables, rows)
+  }
+
+  prove every earlier in rows {
+    if rules.disagree(levels[0].shape, columns, earlier, row) { has_conflict(levels, tables, row) }
+  } by {
+    disagreement_is_found(levels, tables, columns, earlier, row, 0)
+  }
+
+  prove every index in 0..levels.size {
+    if disagrees(levels, tables, row, index) {
+      rules.contradicts(levels[0].shape, columns, rows, row)
+    }
+  } by {
+    if find(levels, tables, row, index) is some(place) {
+      has_a_row(levels, tables, rows, index, place)
+      if rows.first_where(other => find(levels, tables, other, index) == place) is some(earlier) {
+        disagreement_reaches_the_top(levels, tables, columns, earlier, row, index)
+      }
+    }
+  }
+}
+
+proof fn disagreement_is_found(
+  levels: [Level],
+  tables: [Table],
+  columns: [Str],
+  earlier: Row,
+  row: Row,
+  index: Int,
+) {
+  require is_layout(levels, columns), tables.size == levels.size, 0 <= index < levels.size
+  require is_stored(levels, tables, earlier)
+  require find_parent(levels, tables, earlier, index) is not none
+  require find_parent(levels, tables, earlier, index) == find_parent(levels, tables, row, index)
+  require rules.disagree(levels[index].shape, columns, earlier, row)
+  decreases levels.size - index
+  claim has_conflict(levels, tables, row)
+
+  prove is_present(levels, earlier, index) and is_present(levels, row, index)
+  prove find(levels, tables, earlier, index) == find(levels, tables, row, index)
+
+  if not disagrees(levels, tables, row, index) {
+    prove every below, level in levels {
+      if level.parent is some(above)
+          and above.level == index
+          and rules.disagree(level.shape, columns, earlier, row) {
+        has_conflict(levels, tables, row)
+      }
+    } by {
+      disagreement_is_found(levels, tables, columns, earlier, row, below)
+    }
+  }
+}
+
+proof fn disagreement_reaches_the_top(
+  levels: [Level],
+  tables: [Table],
+  columns: [Str],
+  earlier: Row,
+  row: Row,
+  index: Int,
+) {
+  require is_layout(levels, columns), tables.size == levels.size, 0 <= index < levels.size
+  require find(levels, tables, row, index) is not none
+  require find(levels, tables, earlier, index) == find(levels, tables, row, index)
+  require cells(earlier, levels[index].field_columns) != cells(row, levels[index].field_columns)
+    or any list in levels[index].shape.lists { rules.disagree(list.shape, columns, earlier, row) }
+  decreases index
+  claim rules.disagree(levels[0].shape, columns, earlier, row)
+
+  prove rules.disagree(levels[index].shape, columns, earlier, row)
+
+  if levels[index].parent is some(above) {
+    disagreement_reaches_the_top(levels, tables, columns, earlier, row, above.level)
+  }
+}
