@@ -81,3 +81,56 @@ pub proof fn first_keys_are_the_keys(rows: [Row], key_columns: [Int]) {
 
   claim has_no_repeats(first_keys(rows, key_columns))
 }
+
+// Two runs of rows that share no key can be folded apart.
+pub proof fn folds_join(
+  shape: Shape,
+  columns: [Str],
+  left_rows: [Row],
+  left: [Record],
+  right_rows: [Row],
+  right: [Record],
+) {
+  require if has_no_repeats(keys_of(left)) { is_fold(shape, columns, left_rows, left) }
+  require is_fold(shape, columns, right_rows, right), has_no_repeats(keys_of(left + right))
+  claim is_fold(shape, columns, left_rows + right_rows, left + right)
+
+  key_columns = shape.key_columns(columns)
+  prove keys_of(left + right) == keys_of(left) + keys_of(right)
+  prove has_no_repeats(keys_of(left))
+  prove every key in keys_of(right) { not keys_of(left).has(key) }
+  first_keys_join(left_rows, right_rows, key_columns)
+  prove every record in left {
+    rows_with(left_rows + right_rows, key_columns, record.key)
+      == rows_with(left_rows, key_columns, record.key)
+  } by {
+    has_no_rows_there(left_rows, right_rows, key_columns, record.key)
+  }
+
+  prove every record in right {
+    rows_with(left_rows + right_rows, key_columns, record.key)
+      == rows_with(right_rows, key_columns, record.key)
+  } by {
+    has_no_rows_there(right_rows, left_rows, key_columns, record.key)
+  }
+}
+
+proof fn first_keys_join(left: [Row], right: [Row], key_columns: [Int]) {
+  require every key in first_keys(right, key_columns) { not first_keys(left, key_columns).has(key) }
+  decreases right.size
+  claim first_keys(left + right, key_columns)
+    == first_keys(left, key_columns) + first_keys(right, key_columns)
+
+  if right.size > 0 {
+    first_keys_join(left, right[..right.size - 1], key_columns)
+    prove (left + right)[..left.size + right.size - 1] == left + right[..right.size - 1]
+  }
+}
+
+proof fn has_no_rows_there(here: [Row], there: [Row], key_columns: [Int], key: List<Value>) {
+  require first_keys(here, key_columns).has(key), not first_keys(there, key_columns).has(key)
+  claim rows_with(there, key_columns, key) == []
+
+  first_keys_are_the_keys(here, key_columns)
+  first_keys_are_the_keys(there, key_columns)
+}

@@ -3,13 +3,42 @@
 import ./folder { Folder }
 import ./record { Record }
 import ./row_error { RowError }
-import ./shape { Shape, ShapeError }
+import ./rules { Row, contradicts, is_fold, keys_of }
+import ./shape { Shape, ShapeError, has_no_repeats }
 import ./value { Value, ascending }
 
 // Takes rows that are sorted by the top-level key, and hands each parent back once it's complete.
 // The rows of one parent may be in any order.
-pub unique type Stream { folder: Folder, comes_before: fn([Value], [Value]) -> Bool }
+pub unique type Stream {
+  internal readonly folder: Folder,
+  internal readonly comes_before: fn([Value], [Value]) -> Bool,
+  // The parents that `push` has returned and their rows, which only claims can read.
+  internal readonly returned: ProofOnly<List<Record>> = proof_only([]),
+  internal readonly returned_rows: ProofOnly<List<Row>> = proof_only([]),
+}
   claim @folder.parent_keys().size <= 1
+  claim every row in @folder.rows { @folder.parent_keys() == [@folder.key_in(row)] }
+  claim if @folder.parent_keys().is_empty() { @returned.is_empty() and @returned_rows.is_empty() }
+  // Each parent's key comes after the one before it. In a strict order, that means that none
+  // repeats.
+  claim is_rising(keys_of(@returned) + @folder.parent_keys(), @comes_before)
+  claim if has_no_repeats(keys_of(@returned)) {
+    is_fold(@folder.shape, @folder.columns, @returned_rows, @returned)
+  }
+
+internal spec fn is_rising(
+  keys: [List<Value>],
+  comes_before: fn([Value], [Value]) -> Bool,
+) -> Bool {
+  every at in 1..keys.size { comes_before(keys[at - 1], keys[at]) }
+}
+
+// Every row that has been accepted.
+internal spec fn Stream.rows(self) -> [Row] { @returned_rows + @folder.rows }
+
+spec fn listed(parent: Record?) -> [Record] {
+  if parent is some(record) { [record] } else { [] }
+}
 
 // `columns` names the values of each row, in order. `comes_before` says whether one parent's key
 // is strictly before another's, and has to match the query's `order by`.
@@ -18,6 +47,14 @@ pub fn Stream.new(
   columns: [Str],
   take comes_before: fn([Value], [Value]) -> Bool = ascending,
 ) -> Stream fails ShapeError {
+  claim succeeds == shape.fits(columns)
+  claim if succeeds {
+    result.folder.shape == shape
+      and result.folder.columns == columns
+      and result.rows() == []
+      and result.returned == []
+  }
+
   Stream { folder: Folder.new(shape, columns), comes_before }
 }
 
@@ -33,7 +70,7 @@ pub fn Stream.push(edit self, row: [Value]) -> Record? fails RowError {
       or if begins_another {
         not @comes_before(held[0], next)
       } else {
-        (old @folder).conflicts_with(row)
+        contradicts(@folder.shape, @folder.columns, old @folder.rows, row)
       })
 
   claim if fails { @folder.has_same_objects(old @folder) }
@@ -41,6 +78,24 @@ pub fn Stream.push(edit self, row: [Value]) -> Record? fails RowError {
   claim if succeeds {
     if begins_another { result is some(parent) and parent.key == held[0] } else { result is none }
   }
+
+  // An accepted row joins the current parent's, and a parent is returned with all that its rows
+  // had.
+  claim @folder.rows
+    == if fails {
+      old @folder.rows
+    } else if begins_another {
+      [row]
+    } else {
+      old @folder.rows + [row]
+    }
+
+  claim if succeeds and result is some(parent) {
+    is_fold(@folder.shape, @folder.columns, old @folder.rows, [parent])
+  }
+
+  claim @rows() == if succeeds { (old self).rows() + [row] } else { (old self).rows() }
+  claim @returned == if succeeds { old @returned + listed(result) } else { old @returned }
 
   @folder.admit(row)
   key = @folder.parent_key(row)
@@ -51,7 +106,21 @@ pub fn Stream.push(edit self, row: [Value]) -> Record? fails RowError {
       fail :out_of_order(row: @folder.row_count, key, previous)
     }
 
-    finished = @take_parent()
+    spec rows = @folder.rows
+    finished = take_parent(edit @folder)
+    proof if has_no_repeats(keys_of(@returned + listed(finished))) {
+      rules.folds_join(
+        @folder.shape,
+        @folder.columns,
+        @returned_rows,
+        @returned,
+        rows,
+        listed(finished),
+      )
+    }
+
+    @returned = proof_only(@returned + listed(finished))
+    @returned_rows = proof_only(@returned_rows + rows)
   }
 
   // If a parent was just taken, the folder is empty, so this can't fail and lose it.
@@ -67,11 +136,41 @@ pub fn Stream.finish(take self) -> Record? {
     result is none
   }
 
-  var stream = self
-  stream.take_parent()
+  claim is_fold(old @folder.shape, old @folder.columns, old @folder.rows, listed(result))
+
+  // Unless a key came twice, all the parents together are what all the rows fold into.
+  claim if has_no_repeats(keys_of(old @returned + listed(result))) {
+    is_fold(
+      old @folder.shape,
+      old @folder.columns,
+      (old self).rows(),
+      old @returned + listed(result),
+    )
+  }
+
+  spec whole = self
+  var folder = take @folder
+  last = take_parent(edit folder)
+  proof if has_no_repeats(keys_of(whole.returned + listed(last))) {
+    rules.folds_join(
+      folder.shape,
+      folder.columns,
+      whole.returned_rows,
+      whole.returned,
+      whole.folder.rows,
+      listed(last),
+    )
+  }
+
+  last
 }
 
-fn Stream.take_parent(edit self) -> Record? {
-  var records = @folder.take_records()
+fn take_parent(edit folder: Folder) -> Record? {
+  proved require folder.parent_keys().size <= 1
+  claim keys_of(listed(result)) == (old folder).parent_keys()
+  claim is_fold(folder.shape, folder.columns, old folder.rows, listed(result))
+  claim folder.rows == [] and folder.parent_keys() == []
+
+  var records = folder.take_records()
   records.pop()
 }
