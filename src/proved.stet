@@ -3,7 +3,8 @@
 import ../rowfold
 import ./folder { Folder }
 import ./record { Record }
-import ./rules { Row, cells, is_fold, keys_of }
+import ./row_error { RowError }
+import ./rules { Row, cells, contradicts, is_fold, keys_of, may_follow }
 import ./shape { Shape, ShapeError, has_no_repeats }
 import ./stream { Stream, is_rising }
 import ./value { Value, is_sortable, key_sorts_before }
@@ -38,13 +39,7 @@ pub fn streamed_parents(
     has_no_repeats(keys_of(result))
   }
 
-  var stream = if is_descending {
-    Stream.new(shape, columns, rowfold.descending)
-  } else {
-    Stream.new(shape, columns)
-  }
-
-  var parents = List<Record>()
+  var stream = new_stream(shape, columns, is_descending), parents = List<Record>()
   for row in rows {
     invariant parents == stream.returned
 
@@ -52,12 +47,104 @@ pub fn streamed_parents(
     if finished is some(parent) { parents.push(parent) }
   }
 
-  spec keys = keys_of(stream.returned) + stream.folder.parent_keys()
+  spec keys = stream.keys()
   prove is_in_order(keys, is_descending)
   if stream.finish() is some(parent) { parents.push(parent) }
   prove keys_of(parents) == keys
   proof if every key in keys { is_sortable(key) } { keys_in_order_differ(keys, is_descending) }
   parents
+}
+
+// A Stream accepts all the rows exactly when `fold` would and they're sorted. It then gives what
+// they fold into.
+pub fn streamed(shape: Shape, columns: [Str], rows: [Row], is_descending: Bool) -> List<Record>
+    fails ShapeError | RowError {
+  spec key_columns = shape.key_columns(columns)
+
+  proved require every row in rows { is_sortable(cells(row, key_columns)) }
+  claim succeeds
+    == (shape.fits(columns) and every at, row in rows {
+      may_follow(shape, columns, rows[..at], row)
+        and is_sorted_at(rows, key_columns, at, is_descending)
+    })
+
+  claim if succeeds { is_fold(shape, columns, rows, result) }
+
+  var stream = new_stream(shape, columns, is_descending), parents = List<Record>()
+  for done, row in rows {
+    invariant parents == stream.returned and stream.rows() == rows[..done]
+    invariant every key in stream.keys() { is_sortable(key) }
+    invariant stream.folder.parent_keys()
+      == if done == 0 { [] } else { [cells(rows[done - 1], key_columns)] }
+    invariant every at in 0..done {
+      may_follow(shape, columns, rows[..at], rows[at])
+        and is_sorted_at(rows, key_columns, at, is_descending)
+    }
+
+    proof if is_sorted_at(rows, key_columns, done, is_descending) {
+      only_the_current_parent_matters(stream, row, is_descending)
+    }
+
+    if stream.push(row) is some(parent) { parents.push(parent) }
+  }
+
+  proof keys_in_order_differ(stream.keys(), is_descending)
+  if stream.finish() is some(parent) { parents.push(parent) }
+  parents
+}
+
+// So whenever a Stream accepts all the rows, `fold` does too, and their records are equal.
+pub fn stream_matches_fold(shape: Shape, columns: [Str], rows: [Row], is_descending: Bool) -> Bool {
+  proved require every row in rows { is_sortable(cells(row, shape.key_columns(columns))) }
+  claim succeeds and result
+
+  from_stream = streamed(shape, columns, rows, is_descending) catch _ { return true }
+  from_fold = rowfold.fold(shape, columns, rows)
+  proof rules.fold_is_unique(shape, columns, rows, from_stream, from_fold)
+  from_stream == from_fold
+}
+
+fn new_stream(shape: Shape, columns: [Str], is_descending: Bool) -> Stream fails ShapeError {
+  if is_descending {
+    Stream.new(shape, columns, rowfold.descending)
+  } else {
+    Stream.new(shape, columns)
+  }
+}
+
+// Whether the row at `at` has the same parent as the row before it, or one that goes after that.
+spec fn is_sorted_at(rows: [Row], key_columns: [Int], at: Int, is_descending: Bool) -> Bool {
+  if not 0 < at < rows.size { return true }
+  (previous, key) = (cells(rows[at - 1], key_columns), cells(rows[at], key_columns))
+  previous == key or goes_before(previous, key, is_descending)
+}
+
+// A Stream forgets the parents that it has returned, but a row in order can't disagree with those.
+proof fn only_the_current_parent_matters(stream: Stream, row: Row, is_descending: Bool) {
+  spec next = stream.folder.key_in(row)
+
+  require is_in_order(stream.keys(), is_descending)
+  require is_sortable(next), every key in stream.keys() { is_sortable(key) }
+  require every held in stream.folder.parent_keys() {
+    held == next or goes_before(held, next, is_descending)
+  }
+
+  claim contradicts(stream.folder.shape, stream.folder.columns, stream.rows(), row)
+    == (stream.folder.parent_keys() == [next]
+      and contradicts(stream.folder.shape, stream.folder.columns, stream.folder.rows, row))
+
+  keys_in_order_differ(stream.keys(), is_descending)
+  prove has_no_repeats(keys_of(stream.returned))
+  if stream.folder.parent_keys() != [next] {
+    keys_in_order_differ(stream.keys() + [next], is_descending)
+  }
+
+  prove not keys_of(stream.returned).has(next)
+  rules.first_keys_are_the_keys(
+    stream.returned_rows,
+    stream.folder.shape.key_columns(stream.folder.columns),
+  )
+  prove not contradicts(stream.folder.shape, stream.folder.columns, stream.returned_rows, row)
 }
 
 spec fn goes_before(a: [Value], b: [Value], is_descending: Bool) -> Bool {

@@ -134,3 +134,28 @@ proof fn has_no_rows_there(here: [Row], there: [Row], key_columns: [Int], key: L
   first_keys_are_the_keys(here, key_columns)
   first_keys_are_the_keys(there, key_columns)
 }
+
+// `is_fold` leaves nothing open: only one list of records meets it.
+pub proof fn fold_is_unique(shape: Shape, columns: [Str], rows: [Row], a: [Record], b: [Record]) {
+  require is_fold(shape, columns, rows, a), is_fold(shape, columns, rows, b)
+  claim a == b
+
+  key_columns = shape.key_columns(columns)
+  first_keys_are_the_keys(rows, key_columns)
+  prove a.size == b.size
+  prove every at in 0..a.size { a[at] == b[at] } by {
+    prove a[at].key == b[at].key
+    own_rows = rows_with(rows, key_columns, a[at].key)
+    prove own_rows.size > 0
+    prove a[at].values == b[at].values
+    prove every list in 0..shape.lists.size { a[at].lists[list] == b[at].lists[list] } by {
+      fold_is_unique(
+        shape.lists[list].shape,
+        columns,
+        own_rows,
+        a[at].lists[list],
+        b[at].lists[list],
+      )
+    }
+  }
+}

@@ -36,6 +36,9 @@ internal spec fn is_rising(
 // Every row that has been accepted.
 internal spec fn Stream.rows(self) -> [Row] { @returned_rows + @folder.rows }
 
+// The key of each parent so far, including the current one.
+internal spec fn Stream.keys(self) -> [List<Value>] { keys_of(@returned) + @folder.parent_keys() }
+
 spec fn listed(parent: Record?) -> [Record] {
   if parent is some(record) { [record] } else { [] }
 }
