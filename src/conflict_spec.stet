@@ -91,3 +91,14 @@ proof fn disagreement_reaches_the_top(
     disagreement_reaches_the_top(levels, tables, columns, earlier, row, above.level)
   }
 }
+
+proof fn has_every_field(levels: [Level], tables: [Table], rows: [Row], index: Int, place: Int) {
+  require is_top_down(levels), stores(levels, tables, rows)
+  require 0 <= index < levels.size, tables.size == levels.size, 0 <= place < tables[index].size
+  claim tables[index].value_at(place).values.size == levels[index].field_columns.size
+
+  has_a_row(levels, tables, rows, index, place)
+  prove every row in rows { is_stored(levels, tables, row) } by {
+    unfold stores(levels, tables, rows)
+  }
+}

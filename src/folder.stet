@@ -5,10 +5,13 @@
 
 part conflict_spec, folder_spec, history_spec, nesting_spec
 
+// The claims say nothing about a call that panics, so each index has to be proved too.
+must only panic explicitly
+
 import ./record { Record }
 import ./row_error { Conflict, RowError }
 import ./rules { Row, all_null, cells, first_keys, is_filled_from, is_fold, keys_of, rows_with }
-import ./shape { Level, Shape, ShapeError, is_layout, is_top_down, is_tree, levels_of }
+import ./shape { Level, Shape, ShapeError, are_within, is_layout, is_top_down, is_tree, levels_of }
 import ./value { Value }
 
 // `parent` is a position in the table of the level above, and is 0 at the top level.
@@ -86,6 +89,7 @@ internal fn Folder.admit(edit self, row: [Value]) fails RowError {
 
 // Adds the objects that are new in a row that has been admitted, unless it has a conflict.
 internal fn Folder.merge(edit self, row: [Value]) fails RowError {
+  proved require @admits(row)
   claim fails == (old self).conflicts_with(row)
   claim fails == rules.contradicts(@shape, @columns, old @rows, row)
   claim if fails {
@@ -105,6 +109,7 @@ internal fn Folder.merge(edit self, row: [Value]) fails RowError {
 
     place = places[index] else continue
     if place == @tables[index].size { continue }
+    proof has_every_field(@levels, @tables, @rows, index, place)
     if first_difference(@tables[index].value_at(place).values, row, level.field_columns)
         is some(field) {
       fail :conflict(@conflict(row, index, place, field))
@@ -120,6 +125,7 @@ internal fn Folder.merge(edit self, row: [Value]) fails RowError {
 // object there. A new object gets the position that it will have once it's added.
 fn locate(levels: [Level], tables: [Table], row: [Value]) -> List<Size?> {
   proved require tables.size == levels.size, is_top_down(levels), has_no_orphans(levels, tables)
+  proved require every level in levels { level.is_within(row.size) }
   claim result.size == levels.size
   claim every index, place in result { is_place(levels, tables, row, index, place) }
 
@@ -145,7 +151,7 @@ fn add_new_objects(
   places: [Size?],
 ) {
   proved require tables.size == levels.size, is_top_down(levels), has_no_orphans(levels, tables)
-  proved require places.size == levels.size
+  proved require places.size == levels.size, every level in levels { level.is_within(row.size) }
   proved require every index, place in places { is_place(levels, tables, row, index, place) }
   proved require not has_conflict(levels, tables, row)
   claim tables.size == levels.size and has_no_orphans(levels, tables)
@@ -155,7 +161,7 @@ fn add_new_objects(
     invariant every done in 0..index { is_updated(levels, old tables, row, done, tables[done]) }
 
     if places[index] == tables[index].size {
-      identity = identity_in(row, level, places) else panic("an object with a place is present")
+      identity = identity_in(row, level, places) else never  // An object with a place is present.
       tables[index].put(identity, Object { first_row, values: pick(row, level.field_columns) })
     }
   }
@@ -167,20 +173,25 @@ fn add_new_objects(
   }
 }
 
-// Returns none if the row has no object at this level. `places` has to cover the levels above.
+// Returns none if the row has no object at this level.
 fn identity_in(row: [Value], level: Level, places: [Size?]) -> Identity? {
+  proved require level.is_within(row.size)
+  proved require if level.parent is some(above) { above.level < places.size }
+
   if is_all_null(row, level.key_columns) { return none }
   parent = if level.parent is some(above) { try places[above.level] } else { 0 }
   Identity { parent, key: pick(row, level.key_columns) }
 }
 
 fn is_all_null(row: [Value], columns: [Size]) -> Bool {
+  proved require are_within(columns, row.size)
   claim result == all_null(row, columns)
 
   columns.all(column => row[column] is :null)
 }
 
 fn pick(row: [Value], columns: [Size]) -> List<Value> {
+  proved require are_within(columns, row.size)
   claim result == cells(row, columns)
 
   columns.map(column => row[column])
@@ -189,6 +200,7 @@ fn pick(row: [Value], columns: [Size]) -> List<Value> {
 // Returns the position of the first value that isn't the same as its column of the row.
 fn first_difference(values: [Value], row: [Value], columns: [Size]) -> Size? {
   require values.size == columns.size
+  proved require are_within(columns, row.size)
   claim (result is none) == (values == cells(row, columns))
 
   for index, column in columns {
@@ -200,10 +212,16 @@ fn first_difference(values: [Value], row: [Value], columns: [Size]) -> Size? {
 
 // Describes how the latest row differs from the object at `place` in the table of level `index`.
 fn Folder.conflict(self, row: [Value], index: Size, place: Size, field: Size) -> Conflict {
+  proved require row.size == @width, index < @levels.size, place < @tables[index].size
+  proved require field < @levels[index].field_columns.size
+  claim terminates
+
+  proof has_every_field(@levels, @tables, @rows, index, place)
   object = @tables[index].value_at(place)
   var path = List<Text>(), keys = List<List<Value>>(), at = index
   keys.push(pick(row, @levels[at].key_columns))
   while @levels[at].parent is some(above) {
+    invariant at < @levels.size
     decreases at
 
     at = above.level
@@ -223,6 +241,8 @@ fn Folder.conflict(self, row: [Value], index: Size, place: Size, field: Size) ->
 }
 
 internal fn Folder.parent_key(self, row: [Value]) -> List<Value> {
+  proved require @admits(row)
+
   pick(row, @levels[0].key_columns)
 }
 
@@ -257,6 +277,12 @@ internal fn Folder.take_records(edit self) -> List<Record> {
 
     invariant every left in index..@levels.size { identical(@tables[left], (old @tables)[left]) }
 
+    prove every place in 0..@tables[index].size {
+      @tables[index].value_at(place).values.size == level.names.fields.size
+    } by {
+      has_every_field(@levels, old @tables, @rows, index, place)
+    }
+
     parents.push(@tables[index].map((identity, _) => identity.parent))
     records.push(into_records(replace(edit @tables[index], Table()), level))
   }
@@ -267,7 +293,7 @@ internal fn Folder.take_records(edit self) -> List<Record> {
       are_nested_from(@levels, old @tables, left, records[left], index)
     }
 
-    above = @levels[index].parent else panic("only the first level has no parent")
+    above = @levels[index].parent else never  // Only the first level has no parent.
     spec before = records
     children = replace(edit records[index], [])
     adopt(edit records[above.level], above.list, children, parents[index])
@@ -282,6 +308,7 @@ internal fn Folder.take_records(edit self) -> List<Record> {
 }
 
 fn into_records(take table: Table, level: Level) -> List<Record> {
+  proved require every _, object in table { object.values.size == level.names.fields.size }
   claim are_childless(result, old table, level)
 
   var records = List<Record>()
@@ -294,7 +321,8 @@ fn into_records(take table: Table, level: Level) -> List<Record> {
 
 // Moves each child into a list of its parent, whose position `parent_of` gives.
 fn adopt(edit parents: List<Record>, list: Size, take children: List<Record>, parent_of: [Size]) {
-  proved require parent_of.size == children.size
+  proved require parent_of.size == children.size, are_within(parent_of, parents.size)
+  proved require every parent in parents { list < parent.lists.size }
   claim have_adopted(old parents, parents, list, old children, parent_of)
 
   for index, child in take children {

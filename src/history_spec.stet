@@ -295,6 +295,16 @@ proof fn has_a_row(levels: [Level], tables: [Table], rows: [Row], index: Int, pl
     rows_under(levels, tables, rows, index, identity.parent),
     levels[index].key_columns,
   )
+
+  under = rows_under(levels, tables, rows, index, identity.parent)
+  key_columns = levels[index].key_columns
+  if under.first_where(
+    row => cells(row, key_columns) == identity.key and not all_null(row, key_columns)
+  ) is some(row) {
+    prove rows.has(row) and find_parent(levels, tables, row, index) == identity.parent
+    prove is_present(levels, row, index)
+    prove find(levels, tables, row, index) == place
+  }
 }
 
 proof fn record_is_fold(

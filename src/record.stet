@@ -1,5 +1,7 @@
 // The nested records that rows are folded into.
 
+must only panic explicitly
+
 import json
 import ./shape { Names }
 import ./value { Value }
@@ -12,6 +14,7 @@ pub type Record {
   pub readonly values: List<Value>,
   pub readonly lists: List<List<Record>>,
 }
+  claim @values.size == @names.fields.size and @lists.size == @names.lists.size
 
 Record is Equal
 
@@ -21,10 +24,16 @@ internal fn Record.childless(
   take key: List<Value>,
   take values: List<Value>,
 ) -> Record {
+  proved require values.size == names.fields.size
+
   Record { names, key, values, lists: List.filled(names.lists.size, List<Record>()) }
 }
 
-internal fn Record.add_child(edit self, list: Size, take child: Record) { @lists[list].push(child) }
+internal fn Record.add_child(edit self, list: Size, take child: Record) {
+  proved require list < @lists.size
+
+  @lists[list].push(child)
+}
 
 // Returns a field's value, which may be null, or none if the shape has no such field.
 pub fn Record.field(self, name: Str) -> read Value? {

@@ -2,6 +2,8 @@
 
 part shape_spec
 
+must only panic explicitly
+
 // One level of the nesting: the columns that identify an object, the columns that fill it, and the
 // shapes of its child lists.
 pub type Shape { key: List<Text>, fields: List<Field>, internal readonly lists: List<ChildList> }

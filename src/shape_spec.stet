@@ -45,10 +45,20 @@ spec fn is_partial_layout(levels: [Level], columns: [Str]) -> Bool {
   is_tree(levels) and every level in levels {
     level.key_columns == level.shape.key_columns(columns)
       and level.field_columns == level.shape.field_columns(columns)
+      and level.is_within(columns.size)
       and level.names.fields == level.shape.field_names()
       and level.names.lists == level.shape.list_names()
       and (level.parent is not some(above) or fills(levels, above, level.shape))
   }
+}
+
+// Whether a row of this width has each of the level's columns.
+pub spec fn Level.is_within(self, width: Int) -> Bool {
+  are_within(@key_columns, width) and are_within(@field_columns, width)
+}
+
+pub spec fn are_within(columns: [Size], width: Int) -> Bool {
+  every column in columns { column < width }
 }
 
 // Each level but the first fills a list of an earlier one, and no two fill the same list.
