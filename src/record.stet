@@ -38,6 +38,10 @@ internal fn Record.add_child(edit self, list: Size, take child: Record) {
 // Returns a field's value, which may be null, or none if the shape has no such field.
 pub fn Record.field(self, name: Str) -> read Value? {
   from self
+  claim (result is none) == not @names.fields.has(name)
+  claim if result is some(value) {
+    any at, field in @names.fields { field == name and value == @values[at] }
+  }
 
   @values[try @names.fields.find_where(field => field == name)]
 }
@@ -45,6 +49,10 @@ pub fn Record.field(self, name: Str) -> read Value? {
 // Returns a list of children, which may be empty, or none if the shape has no such list.
 pub fn Record.list(self, name: Str) -> [Record]? {
   from self
+  claim (result is none) == not @names.lists.has(name)
+  claim if result is some(children) {
+    any at, list in @names.lists { list == name and children == @lists[at] }
+  }
 
   @lists[try @names.lists.find_where(list => list == name)][..]
 }

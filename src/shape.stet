@@ -14,11 +14,16 @@ internal data ChildList { name: Text, shape: Shape }
 // Starts a level whose objects are identified by these columns. A child's key only has to be unique
 // under its parent. Leave the parent's columns out of it, or it will never be all null.
 pub fn Shape.keyed_by(columns: [Str]) -> Shape {
+  claim result.key == columns and result.fields == [] and result.lists == []
+
   Shape { key: columns.map(column => Text(column)), fields: [], lists: [] }
 }
 
 // Adds a field, which is filled from the column of the same name unless `column` names another.
 pub fn Shape.field(take self, name: Str, column: Str? = none) -> Shape {
+  claim result.key == old @key and result.lists == old @lists
+  claim result.fields == old @fields + [Field { name, column: column else name }]
+
   var shape = self
   shape.fields.push(Field { name, column: column else name })
   shape
@@ -26,6 +31,9 @@ pub fn Shape.field(take self, name: Str, column: Str? = none) -> Shape {
 
 // Adds a list of children.
 pub fn Shape.list(take self, name: Str, take children: Shape) -> Shape {
+  claim result.key == old @key and result.fields == old @fields
+  claim result.lists == old @lists + [ChildList { name, shape: old children }]
+
   var shape = self
   shape.lists.push(ChildList { name, shape: children })
   shape
