@@ -43,7 +43,10 @@ pub unique type Folder {
 pub fn Folder.new(shape: Shape, columns: [Str]) -> Folder fails ShapeError {
   claim succeeds == shape.fits(columns)
   claim if succeeds {
-    result.shape == shape and result.columns == columns and result.rows == []
+    result.shape == shape
+      and result.columns == columns
+      and result.rows == []
+      and result.row_count == 0
   }
 
   levels = levels_of(shape, columns)
@@ -69,6 +72,8 @@ pub fn Folder.push(edit self, row: [Value]) fails RowError {
   }
 
   claim @rows == if succeeds { old @rows + [row] } else { old @rows }
+  claim @row_count == old @row_count + 1
+  claim if fails error { rules.is_reason(error, @shape, @columns, row, @row_count) }
 
   @admit(row)
   @merge(row)
@@ -78,6 +83,8 @@ pub fn Folder.push(edit self, row: [Value]) fails RowError {
 internal fn Folder.admit(edit self, row: [Value]) fails RowError {
   claim succeeds == @admits(row)
   claim succeeds == rules.is_well_formed(@shape, @columns, row)
+  claim @row_count == old @row_count + 1
+  claim if fails error { rules.is_reason(error, @shape, @columns, row, @row_count) }
 
   @row_count += 1
   if row.size != @width {
@@ -99,6 +106,8 @@ internal fn Folder.merge(edit self, row: [Value]) fails RowError {
   }
 
   claim @rows == if succeeds { old @rows + [row] } else { old @rows }
+  claim if fails { fails :conflict(_) }
+  claim if fails error { rules.is_reason(error, @shape, @columns, row, @row_count) }
 
   proof conflict_is_with_a_row(@levels, @tables, @columns, @rows, row)
   places = locate(@levels, @tables, row)
@@ -202,6 +211,7 @@ fn first_difference(values: [Value], row: [Value], columns: [Size]) -> Size? {
   require values.size == columns.size
   proved require are_within(columns, row.size)
   claim (result is none) == (values == cells(row, columns))
+  claim if result is some(at) { at < columns.size and values[at] != row[columns[at]] }
 
   for index, column in columns {
     if values[index] != row[column] { return index }
@@ -215,6 +225,9 @@ fn Folder.conflict(self, row: [Value], index: Size, place: Size, field: Size) ->
   proved require row.size == @width, index < @levels.size, place < @tables[index].size
   proved require field < @levels[index].field_columns.size
   claim terminates
+  claim result.row == @row_count
+  claim result.value == row[@levels[index].field_columns[field]]
+  claim @tables[index].value_at(place).values.get(field) == result.first_value
 
   proof has_every_field(@levels, @tables, @rows, index, place)
   object = @tables[index].value_at(place)

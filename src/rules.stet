@@ -2,6 +2,7 @@
 // has: a shape, the columns' names, rows and records. None of them is compiled.
 
 import ./record { Record }
+import ./row_error { RowError }
 import ./shape { Shape, has_no_repeats }
 import ./value { Value }
 
@@ -28,6 +29,27 @@ pub spec fn is_filled_from(shape: Shape, columns: [Str], rows: [Row], record: Re
 // Whether a row may be added to those that were accepted before it.
 pub spec fn may_follow(shape: Shape, columns: [Str], earlier: [Row], row: [Value]) -> Bool {
   is_well_formed(shape, columns, row) and not contradicts(shape, columns, earlier, row)
+}
+
+// Whether an error gives the row's number, and the first thing that's wrong with the row. It leaves
+// out which object and field a conflict names, and `:out_of_order` is for Stream.push to claim.
+pub spec fn is_reason(
+  error: RowError,
+  shape: Shape,
+  columns: [Str],
+  row: [Value],
+  number: Int,
+) -> Bool {
+  match error {
+    :wrong_width(at, expected, found) =>
+      at == number and expected == columns.size and found == row.size and found != expected
+    :null_parent_key(at) =>
+      at == number and row.size == columns.size and all_null(row, shape.key_columns(columns))
+    :conflict(conflict) => conflict.row == number
+      and is_well_formed(shape, columns, row)
+      and conflict.value != conflict.first_value
+    :out_of_order(_, _, _) => false
+  }
 }
 
 pub spec fn is_well_formed(shape: Shape, columns: [Str], row: [Value]) -> Bool {

@@ -56,6 +56,7 @@ pub fn Stream.new(
       and result.folder.columns == columns
       and result.rows() == []
       and result.returned == []
+      and result.folder.row_count == 0
   }
 
   Stream { folder: Folder.new(shape, columns), comes_before }
@@ -75,6 +76,18 @@ pub fn Stream.push(edit self, row: [Value]) -> Record? fails RowError {
       } else {
         contradicts(@folder.shape, @folder.columns, old @folder.rows, row)
       })
+
+  claim @folder.row_count == old @folder.row_count + 1
+  claim if fails error {
+    if (old @folder).admits(row) and begins_another {
+      error is :out_of_order(number, refused, current)
+        and number == @folder.row_count
+        and refused == next
+        and current == held[0]
+    } else {
+      rules.is_reason(error, @folder.shape, @folder.columns, row, @folder.row_count)
+    }
+  }
 
   claim if fails { @folder.has_same_objects(old @folder) }
   claim if succeeds { @folder.parent_keys() == [next] }
