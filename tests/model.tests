@@ -2,7 +2,7 @@
 // then do the same for each list inside each group. Shapes and rows are generated.
 
 import random
-import rowfold { Folder, Record, RowError, Shape, Stream, Value }
+import rowfold { Conflict, Folder, Record, RowError, Shape, Stream, Value }
 
 // With so few values, rows often repeat a key, disagree, or have a null one.
 const cells: List<Value> = [:null, :int(0), :int(1), :text("1")]
@@ -141,4 +141,56 @@ test "a Stream refuses a row that goes back, and otherwise gives what fold does"
   if stream.finish() is some(record) { records.push(record) }
   expect model(nesting, accepted) == objects_of(records)
   expect records == rowfold.fold(shape_of(nesting), columns, accepted)
+}
+
+// The conflict that the last of `rows` has with an earlier one. Each row comes with its number.
+fn model_conflict(nesting: Nesting, rows: [(Int, Row)]) -> Conflict? {
+  (number, row) = rows[rows.size - 1]
+  key = cells_at(row, nesting.key)
+  if key.all(cell => cell is :null) { return none }
+
+  group = rows.filter(((_, other)) => cells_at(other, nesting.key) == key)
+  (first_row, first) = group[0]
+  for index, at in nesting.fields {
+    if first[at] == row[at] { continue }
+    return Conflict {
+      path: [],
+      keys: [key],
+      field: "field{index}",
+      first_row,
+      first_value: first[at],
+      row: number,
+      value: row[at],
+    }
+  }
+
+  for index, inner in nesting.lists {
+    var conflict = model_conflict(inner, group) else continue
+    conflict.path.insert(0, "list{index}")
+    conflict.keys.insert(0, key)
+    return conflict
+  }
+
+  none
+}
+
+test "a conflict names the object, the field and the rows that the model does" (seed: Int) {
+  var rng = random.new(seed)
+  nesting = random_nesting(edit rng, 3)
+  var folder = Folder.new(shape_of(nesting), columns), accepted = List<(Int, Row)>()
+  for index, row in random_rows(edit rng) {
+    expected = model_conflict(nesting, accepted + [(index + 1, row)])
+    folder.push(row) catch error {
+      if error is :conflict(conflict) {
+        expect expected == conflict
+      } else {
+        expect expected is none
+      }
+
+      continue
+    }
+
+    expect expected is none
+    accepted.push((index + 1, row))
+  }
 }
