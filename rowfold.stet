@@ -35,7 +35,6 @@ pub fn fold(shape: Shape, columns: [Str], rows: [List<Value>]) -> List<Record>
   var folding = Folder.new(shape, columns)
   for done, row in rows {
     invariant folding.shape == shape and folding.columns == columns and folding.rows == rows[..done]
-    invariant every at in 0..done { rules.may_follow(shape, columns, rows[..at], rows[at]) }
 
     folding.push(row)
   }

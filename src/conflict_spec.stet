@@ -12,11 +12,6 @@ proof fn conflict_is_with_a_row(
   require is_layout(levels, columns), stores(levels, tables, rows)
   claim has_conflict(levels, tables, row) == rules.contradicts(levels[0].shape, columns, rows, row)
 
-  prove tables.size == levels.size
-      and every earlier in rows { is_stored(levels, tables, earlier) } by {
-    unfold stores(levels, tables, rows)
-  }
-
   prove every earlier in rows {
     if rules.disagree(levels[0].shape, columns, earlier, row) { has_conflict(levels, tables, row) }
   } by {
@@ -54,7 +49,6 @@ proof fn disagreement_is_found(
   claim has_conflict(levels, tables, row)
 
   prove is_present(levels, earlier, index) and is_present(levels, row, index)
-  prove find(levels, tables, earlier, index) == find(levels, tables, row, index)
 
   if not disagrees(levels, tables, row, index) {
     prove every below, level in levels {
@@ -85,8 +79,6 @@ proof fn disagreement_reaches_the_top(
   decreases index
   claim rules.disagree(levels[0].shape, columns, earlier, row)
 
-  prove rules.disagree(levels[index].shape, columns, earlier, row)
-
   if levels[index].parent is some(above) {
     disagreement_reaches_the_top(levels, tables, columns, earlier, row, above.level)
   }
@@ -98,7 +90,4 @@ proof fn has_every_field(levels: [Level], tables: [Table], rows: [Row], index: I
   claim tables[index].value_at(place).values.size == levels[index].field_columns.size
 
   has_a_row(levels, tables, rows, index, place)
-  prove every row in rows { is_stored(levels, tables, row) } by {
-    unfold stores(levels, tables, rows)
-  }
 }

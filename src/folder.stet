@@ -51,7 +51,6 @@ pub fn Folder.new(shape: Shape, columns: [Str]) -> Folder fails ShapeError {
 
   levels = levels_of(shape, columns)
   tables = List.filled(levels.size, Table())
-  proof stores_nothing(levels, tables)
   Folder {
     width: columns.size,
     levels,

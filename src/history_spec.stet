@@ -58,8 +58,6 @@ spec fn rows_under(
 proof fn stores_nothing(levels: [Level], tables: [Table]) {
   require tables.size == levels.size, every table in tables { table.size == 0 }
   claim stores(levels, tables, [])
-
-  unfold stores(levels, tables, [])
 }
 
 proof fn merging_stores(levels: [Level], before: [Table], after: [Table], rows: [Row], row: Row) {
@@ -67,7 +65,6 @@ proof fn merging_stores(levels: [Level], before: [Table], after: [Table], rows: 
   require is_merged(levels, before, after, row), not has_conflict(levels, before, row)
   claim stores(levels, after, rows + [row])
 
-  unfold stores(levels, before, rows)
   prove every earlier in rows {
     is_stored(levels, after, earlier) and every index in 0..levels.size {
       find(levels, after, earlier, index) == find(levels, before, earlier, index)
@@ -76,7 +73,6 @@ proof fn merging_stores(levels: [Level], before: [Table], after: [Table], rows: 
     stays_stored(levels, before, after, row, earlier)
   }
 
-  prove is_stored(levels, after, row)
   prove every index in 0..levels.size {
     every parent: Size { is_in_order(levels, after, rows + [row], index, parent) }
   } by {
@@ -87,8 +83,6 @@ proof fn merging_stores(levels: [Level], before: [Table], after: [Table], rows: 
     )
     stays_in_order(levels, before, after, rows, row, index, parent)
   }
-
-  unfold stores(levels, after, rows + [row])
 }
 
 proof fn stays_stored(levels: [Level], before: [Table], after: [Table], row: Row, earlier: Row) {
@@ -170,8 +164,6 @@ proof fn adding_extends_keys(before: Table, after: Table, parent: Size) {
     } else {
       keys_under(before, parent)
     }
-
-  prove parents_in(after)[..before.size] == parents_in(before)
 }
 
 proof fn nesting_is_fold(
@@ -187,7 +179,6 @@ proof fn nesting_is_fold(
   claim is_fold(levels[0].shape, columns, rows, records)
 
   only_parent_has_every_place(parents_in(tables[0]))
-  prove rows_under(levels, tables, rows, 0, 0) == rows
   children_are_fold(levels, tables, columns, rows, 0, 0, records)
 }
 
@@ -225,7 +216,6 @@ proof fn children_are_fold(
   under = rows_under(levels, tables, rows, index, parent)
   places = places_under(parents_in(tables[index]), parent)
   prove keys_of(records) == keys_under(tables[index], parent)
-  prove is_in_order(levels, tables, rows, index, parent) by { unfold stores(levels, tables, rows) }
   prove every at, record in records {
     own_rows = rows_with(under, shape.key_columns(columns), record.key)
     is_filled_from(shape, columns, own_rows, record) and every list_at, list in shape.lists {
@@ -286,9 +276,6 @@ proof fn has_a_row(levels: [Level], tables: [Table], rows: [Row], index: Int, pl
   claim any row in rows { find(levels, tables, row, index) == place }
 
   identity = tables[index].key_at(place)
-  prove is_in_order(levels, tables, rows, index, identity.parent) by {
-    unfold stores(levels, tables, rows)
-  }
 
   has_key_under(tables[index], identity.parent, identity.key)
   rules.first_keys_are_the_keys(
@@ -303,7 +290,6 @@ proof fn has_a_row(levels: [Level], tables: [Table], rows: [Row], index: Int, pl
   ) is some(row) {
     prove rows.has(row) and find_parent(levels, tables, row, index) == identity.parent
     prove is_present(levels, row, index)
-    prove find(levels, tables, row, index) == place
   }
 }
 
@@ -326,17 +312,12 @@ proof fn record_is_fold(
     is_fold(list.shape, columns, own_rows, record.lists[at])
   }
 
-  prove every row in rows { is_stored(levels, tables, row) } by {
-    unfold stores(levels, tables, rows)
-  }
-
   prove every below, level in levels {
     if level.parent is some(above) and above.level == index {
       is_fold(level.shape, columns, own_rows, record.lists[above.list])
     }
   } by {
     if level.parent is some(above) and above.level == index {
-      prove rows_under(levels, tables, rows, below, place) == own_rows
       children_are_fold(levels, tables, columns, rows, below, place, record.lists[above.list])
     }
   }

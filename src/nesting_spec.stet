@@ -158,6 +158,4 @@ proof fn adopting_nests(
   }
 
   claim every at in 0..index { are_nested_from(levels, tables, at, after[at], index) }
-
-  nesting_is_done(levels, tables, index, before[index])
 }

@@ -134,17 +134,14 @@ proof fn only_the_current_parent_matters(stream: Stream, row: Row, is_descending
       and contradicts(stream.folder.shape, stream.folder.columns, stream.folder.rows, row))
 
   keys_in_order_differ(stream.keys(), is_descending)
-  prove has_no_repeats(keys_of(stream.returned))
   if stream.folder.parent_keys() != [next] {
     keys_in_order_differ(stream.keys() + [next], is_descending)
   }
 
-  prove not keys_of(stream.returned).has(next)
   rules.first_keys_are_the_keys(
     stream.returned_rows,
     stream.folder.shape.key_columns(stream.folder.columns),
   )
-  prove not contradicts(stream.folder.shape, stream.folder.columns, stream.returned_rows, row)
 }
 
 spec fn goes_before(a: [Value], b: [Value], is_descending: Bool) -> Bool {
@@ -178,6 +175,7 @@ proof fn order_reaches(keys: [List<Value>], is_descending: Bool, earlier: Int, l
     if is_descending {
       value.key_order_is_transitive(keys[later], keys[later - 1], keys[earlier])
     } else {
+      // The same step, the other way round.
       value.key_order_is_transitive(keys[earlier], keys[later - 1], keys[later])
     }
   }

@@ -119,8 +119,6 @@ pub proof fn folds_join(
 
   key_columns = shape.key_columns(columns)
   prove keys_of(left + right) == keys_of(left) + keys_of(right)
-  prove has_no_repeats(keys_of(left))
-  prove every key in keys_of(right) { not keys_of(left).has(key) }
   first_keys_join(left_rows, right_rows, key_columns)
   prove every record in left {
     rows_with(left_rows + right_rows, key_columns, record.key)
@@ -143,10 +141,7 @@ proof fn first_keys_join(left: [Row], right: [Row], key_columns: [Int]) {
   claim first_keys(left + right, key_columns)
     == first_keys(left, key_columns) + first_keys(right, key_columns)
 
-  if right.size > 0 {
-    first_keys_join(left, right[..right.size - 1], key_columns)
-    prove (left + right)[..left.size + right.size - 1] == left + right[..right.size - 1]
-  }
+  if right.size > 0 { first_keys_join(left, right[..right.size - 1], key_columns) }
 }
 
 proof fn has_no_rows_there(here: [Row], there: [Row], key_columns: [Int], key: List<Value>) {
@@ -164,12 +159,9 @@ pub proof fn fold_is_unique(shape: Shape, columns: [Str], rows: [Row], a: [Recor
 
   key_columns = shape.key_columns(columns)
   first_keys_are_the_keys(rows, key_columns)
-  prove a.size == b.size
   prove every at in 0..a.size { a[at] == b[at] } by {
     prove a[at].key == b[at].key
     own_rows = rows_with(rows, key_columns, a[at].key)
-    prove own_rows.size > 0
-    prove a[at].values == b[at].values
     prove every list in 0..shape.lists.size { a[at].lists[list] == b[at].lists[list] } by {
       fold_is_unique(
         shape.lists[list].shape,

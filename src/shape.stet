@@ -124,11 +124,9 @@ fn add_levels(edit levels: List<Level>, shape: Shape, parent: Parent?, path: [Te
     shape: proof_only(shape),
   })
 
-  prove every column in shape.key { is_named_once(column, columns) }
   prove every field in shape.fields { is_named_once(field.column, columns) }
   for list, child in shape.lists {
     invariant is_partial_layout(levels, columns) and levels.size > level
-    invariant identical(levels[..level], old levels)
     invariant levels[level].parent == parent and levels[level].shape == shape
     invariant every done in 0..list { shape.lists[done].shape.fits(columns) }
     invariant every done in 0..list { has_level_under(levels, level, done) }
@@ -147,7 +145,6 @@ fn first_repeat(names: [Text]) -> Text? {
 
   var seen = Set<Text>()
   for at, name in names {
-    invariant has_no_repeats(names[..at])
     invariant every other: Text { seen.has(other) == names[..at].has(other) }
 
     if seen.has(name) { return name }

@@ -111,8 +111,6 @@ pub fn ascending(a: [Value], b: [Value]) -> Bool {
   claim result == key_sorts_before(a, b)
 
   for column, value in a {
-    invariant key_sorts_before(a, b) == key_sorts_before(a[column..], b[column..])
-
     if value.is_before(b[column]) { return true }
     if b[column].is_before(value) { return false }
   }

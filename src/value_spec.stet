@@ -53,19 +53,7 @@ pub proof fn key_order_is_transitive(a: [Value], b: [Value], c: [Value]) {
   decreases a.size
   claim key_sorts_before(a, c)
 
-  values_are_ordered(a[0], b[0], c[0])
-  values_are_ordered(a[0], c[0], b[0])
-  values_are_ordered(b[0], a[0], c[0])
-  values_are_ordered(b[0], c[0], a[0])
-  values_are_ordered(c[0], b[0], a[0])
   if not sorts_before(a[0], b[0]) and not sorts_before(b[0], c[0]) {
     key_order_is_transitive(a[1..], b[1..], c[1..])
   }
-}
-
-// Values may tie, as 0.0 and -0.0 do, but those that tie sort alike against every other.
-proof fn values_are_ordered(a: Value, b: Value, c: Value) {
-  require a is not :decimal(_) or std_orders_decimals()
-  claim not (sorts_before(a, b) and sorts_before(b, a))
-  claim if sorts_before(a, c) { sorts_before(a, b) or sorts_before(b, c) }
 }
