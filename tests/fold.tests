@@ -91,6 +91,13 @@ test "a row with no parent, or of the wrong width, is refused" {
     == "row 2 has no parent, since its key columns are all null"
 }
 
+test "fold reports the first bad row, whatever is wrong with the later ones" {
+  expect orders([
+    "1 ann - - - -", "- - - - - -", "1 bo - - - -", "1",
+  ]) fails RowError.null_parent_key(2)
+  expect orders(["1 ann - - - -", "1 bo - - - -", "- - - - - -"]) fails RowError.conflict(_)
+}
+
 test "a Folder goes on after a refused row, and counts it" {
   var folder = Folder.new(order_shape(), order_columns)
   expect folder.push([]) fails :wrong_width(1, 6, 0)
