@@ -104,6 +104,19 @@ pub fn stream_matches_fold(shape: Shape, columns: [Str], rows: [Row], is_descend
   from_stream == from_fold
 }
 
+// A stored function is only proved for those that the package gives it. This one stands for a
+// caller's own order, since `pairs` can say anything about any keys, so Stream's claims cover that.
+pub fn stream_in_own_order(shape: Shape, columns: [Str], take pairs: List<KeyPair>) -> Stream
+    fails ShapeError {
+  Stream.new(shape, columns, is_listed(_, _, pairs))
+}
+
+pub type KeyPair = (List<Value>, List<Value>)
+
+fn is_listed(a: [Value], b: [Value], pairs: [KeyPair]) -> Bool {
+  pairs.any(pair => pair.0 == a and pair.1 == b)
+}
+
 fn new_stream(shape: Shape, columns: [Str], is_descending: Bool) -> Stream fails ShapeError {
   if is_descending {
     Stream.new(shape, columns, rowfold.descending)
