@@ -7,6 +7,9 @@
   ignored with the rest of its columns, even if their own keys aren't null.
 - **What about a top-level key that is all null?** The spec only speaks of children. Such a row is
   refused, since skipping it would silently lose whatever children it has.
+- **Are keys that tie "sorted"?** 0.0 and -0.0 are two keys here, and so are the decimals 1.0 and
+  1.00, but a database sorts each pair as one. `fold` gives two parents, while a Stream refuses the
+  second as out of order, since their rows may be interleaved. So rule 6 wins over rule 7.
 
 ## Rules that must always hold
 1. Every parent and child in my rows is in the result exactly once, under its own parent, however
@@ -25,6 +28,7 @@
 - An error's message shows keys, but not the values of fields, which may be private.
 - A Stream refuses two different keys that tie in its order, such as "Bo" and "bo" when case is
   ignored, since the database may interleave their rows.
+- A Stream trusts a caller's own order to be strict. One like `<=` can split a parent.
 - Values of different kinds sort as bool, int, float, decimal, text, bytes, time and then null.
 - Every NaN is the same value, and sorts after the other floats. 0.0 and -0.0 are different values.
 - Two columns may have the same name, as long as the shape doesn't use it.

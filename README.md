@@ -72,8 +72,9 @@ A Value is `:null`, `:bool(b)`, `:int(n)`, `:text(t)`, `:bytes(b)`, `:time(momen
 - A Stream expects the top-level keys to be `ascending`: column by column, numbers and times by size,
   text by its bytes, and nulls last. **A database's collation may sort text another way.** Sort by
   bytes in the query (`collate "C"` in Postgres), or pass your own
-  `comes_before: fn([Value], [Value]) -> Bool`. There's also `rowfold.descending`. The rows of one
-  parent may be in any order.
+  `comes_before: fn([Value], [Value]) -> Bool`. It has to be strict, like `<` and not `<=`, or a
+  parent could come back in two pieces. There's also `rowfold.descending`. The rows of one parent
+  may be in any order.
 
 ## Errors
 A ShapeError comes before any row is read: `:unknown_column`, `:ambiguous_column`, `:repeated_name`
@@ -91,21 +92,44 @@ would to list every row that has a conflict. But after `:out_of_order`, a parent
 already given may be missing that row's children.
 
 ## What's proved
-These are about the tables that `push` keeps, one for each level, for calls that don't panic.
-- A Folder refuses a row exactly when its width is wrong, its top-level key is all null, or it
-  disagrees with a stored object. A refused row changes no object, in a Folder or a Stream.
-- Once a Folder accepts a row, each of the row's objects is stored under its own parent with the
-  row's values. A new one is added once, after all the others, and nothing else changes. So a child
-  with an all-null key adds nothing, and nor does a repeat of the last row.
-- `Folder.finish` returns one record for each stored parent, with its key, in that order.
-- A Stream holds at most one parent. It accepts a different one exactly when the row is well formed
-  and `comes_before` puts its key after the current one, and only then returns the current one.
-  `finish` returns the one that's left.
+These hold for any shape and any number of rows. src/rules.stet defines their terms, and
+src/proved.stet has the claims about a whole stream.
+- **The records.** `fold` and `Folder.finish` return one record for each key, in order of first
+  appearance, with the values that all of its rows have in the columns that the shape names. The
+  same goes for each list of children at any depth, from just its parent's rows. A key that's all
+  null creates nothing. `field` and `list` find what's in a record by name.
+- **Refusals.** A shape is refused exactly when it doesn't fit the columns. A Folder refuses a row
+  exactly when its width is wrong, its top-level key is all null, or it disagrees with a row that
+  was accepted, and its error has that row's number and reason. `fold` fails exactly when a Folder
+  would refuse the shape or a row. A refused row leaves nothing in any record.
+- **A Stream, with any `comes_before`.** It holds at most one parent. It accepts a different one
+  exactly when the row is well formed and `comes_before` puts its key after the current one, and
+  only then returns the current one. Each parent that `push` or `finish` returns is what the rows
+  accepted since it began fold into.
+- **A Stream that's `ascending` or `descending`.** Those are strict orders, so no parent comes in
+  two pieces, even if you go on past errors. It accepts all the rows exactly when `fold` does and
+  each key is the same as the one before it or strictly follows that. It then gives the records
+  that `fold` does.
+- **Floats.** `Value.of_float` keeps every bit of a number, so 0.0 isn't -0.0, and makes all NaNs
+  one value.
 
-**Only tested:** matching a shape's names to columns, moving the stored fields and children into the
-records, the sort order of values, what an error says, JSON, and that a Stream gives what `fold`
-does. The tests compare both ways of folding with a plain model on generated shapes and rows, and
-with SQLite's own nesting of a real join. Indexes are checked at run time where they aren't proved.
+**Where the proofs stop**
+- For top-level keys that hold decimals, the claims about `ascending` and `descending` assume that
+  std's `json.Number.compare` is a consistent order. That's only tested.
+- Nothing checks that your own `comes_before` is a strict order, or that it returns. As long as no key
+  comes twice, the Stream's parents are still proved to be what its accepted rows fold into.
+- The claims are about calls that return. The indexes that match a shape, fold rows and read a
+  record are proved to be in range.
+
+**Checked at run time,** by a panic: that `ascending` and `descending` get keys of one size, that
+two decimals can be compared, the depth of a shape's nesting, the count of rows, and an index in a
+Conflict's message.
+
+**Only tested:** which object, field, values and earlier row a conflict names, which error a bad
+shape gets, that `fold` reports the first bad row, the errors' messages, reading a decimal, the
+order of different kinds of values, and JSON. The tests compare both ways of folding with a plain
+model on generated shapes and rows, with SQLite's own nesting of a real join, and with the tables
+that long joins were made from.
 
 A row costs one hash lookup for each level. test/large.stet folds joins of 1.2 million rows, in 0.2
 to 2 seconds each.
