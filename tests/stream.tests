@@ -66,3 +66,22 @@ test "a stream can follow the database's collation, and refuses different keys t
   expect push(edit stream, "Bo") == "ann"
   expect push(edit stream, "bo") fails :out_of_order(3, _, _)
 }
+
+// SQLite stores a whole number in a `decimal(3, 1)` column as an integer, and any other as a real.
+// These are the rows that it gives for `select size from shoes order by size`.
+test "a stream takes a sorted column that holds both ints and floats" {
+  sizes: List<Value> = [:int(8), Value.of_float(8.5), :int(9), Value.of_float(9.5), :int(10)]
+  var stream = Stream.new(Shape.keyed_by(["size"]), ["size"]), keys = List<Value>()
+  for size in sizes {
+    if stream.push([size]) is some(shoe) { keys.push(shoe.key[0]) }
+  }
+
+  keys.push((try stream.finish()).key[0])
+  expect keys == sizes
+}
+
+test "a float that is smaller than the int before it is out of order" {
+  var stream = Stream.new(Shape.keyed_by(["size"]), ["size"])
+  _ = stream.push([:int(9)])
+  expect stream.push([Value.of_float(8.5)]) fails :out_of_order(2, _, _)
+}
