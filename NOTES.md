@@ -8,8 +8,9 @@
 - **What about a top-level key that is all null?** The spec only speaks of children. Such a row is
   refused, since skipping it would silently lose whatever children it has.
 - **Are keys that tie "sorted"?** 0.0 and -0.0 are two keys here, and so are the decimals 1.0 and
-  1.00, but a database sorts each pair as one. `fold` gives two parents, while a Stream refuses the
-  second as out of order, since their rows may be interleaved. So rule 6 wins over rule 7.
+  1.00, and the int 1 and the float 1.0, but a database sorts each pair as one. `fold` gives two
+  parents, while a Stream refuses the second as out of order, since their rows may be interleaved.
+  So rule 6 wins over rule 7.
 
 ## Rules that must always hold
 1. Every parent and child in my rows is in the result exactly once, under its own parent, however
@@ -29,8 +30,9 @@
 - A Stream refuses two different keys that tie in its order, such as "Bo" and "bo" when case is
   ignored, since the database may interleave their rows.
 - A Stream trusts a caller's own order to be strict. One like `<=` can split a parent.
-- Values of different kinds sort as bool, int, float, decimal, text, bytes, time and then null.
-- Every NaN is the same value, and sorts after the other floats. 0.0 and -0.0 are different values.
+- Values of different kinds sort as bool, number, text, bytes, time and then null. Numbers go by
+  their exact size, so the float 0.1 is just after the decimal 0.1.
+- Every NaN is the same value, and sorts after every number. 0.0 and -0.0 are different values.
 - Two columns may have the same name, as long as the shape doesn't use it.
 - In JSON, fields come before lists. Bytes are base64, times are RFC 3339, and a float that isn't
   finite is a string.

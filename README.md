@@ -70,8 +70,9 @@ A Value is `:null`, `:bool(b)`, `:int(n)`, `:text(t)`, `:bytes(b)`, `:time(momen
 - Values are compared exactly: `1` isn't `"1"`, and the decimal `1.0` isn't `1.00`. Null is the same
   as null, and differs from any other value.
 - A Stream expects the top-level keys to be `ascending`: column by column, numbers and times by size,
-  text by its bytes, and nulls last. **A database's collation may sort text another way.** Sort by
-  bytes in the query (`collate "C"` in Postgres), or pass your own
+  text by its bytes, and nulls last. One column may mix ints, floats and decimals.
+  **A database's collation may sort text another way.** Sort by bytes in the query (`collate "C"` in
+  Postgres), or pass your own
   `comes_before: fn([Value], [Value]) -> Bool`. It has to be strict, like `<` and not `<=`, or a
   parent could come back in two pieces. There's also `rowfold.descending`. The rows of one parent
   may be in any order.
@@ -115,15 +116,15 @@ src/proved.stet has the claims about a whole stream.
 
 **Where the proofs stop**
 - For top-level keys that hold decimals, the claims about `ascending` and `descending` assume that
-  std's `json.Number.compare` is a consistent order. That's only tested.
+  comparing a decimal with any other number gives a consistent order. That's only tested.
 - Nothing checks that your own `comes_before` is a strict order, or that it returns. As long as no key
   comes twice, the Stream's parents are still proved to be what its accepted rows fold into.
 - The claims are about calls that return. The indexes that match a shape, fold rows and read a
   record are proved to be in range.
 
 **Checked at run time,** by a panic: that `ascending` and `descending` get keys of one size, that
-two decimals can be compared, the depth of a shape's nesting, the count of rows, and an index in a
-Conflict's message.
+a decimal can be compared with another number, the depth of a shape's nesting, the count of rows,
+and an index in a Conflict's message.
 
 **Only tested:** which object, field, values and earlier row a conflict names, which error a bad
 shape gets, that `fold` reports the first bad row, the errors' messages, reading a decimal, the

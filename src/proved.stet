@@ -74,6 +74,7 @@ pub fn streamed(shape: Shape, columns: [Str], rows: [Row], is_descending: Bool) 
   for done, row in rows {
     invariant parents == stream.returned and stream.rows() == rows[..done]
     invariant every key in stream.keys() { is_sortable(key) }
+    invariant is_in_order(stream.keys(), is_descending)
     invariant stream.folder.parent_keys()
       == if done == 0 { [] } else { [cells(rows[done - 1], key_columns)] }
     invariant every at in 0..done {
@@ -85,7 +86,13 @@ pub fn streamed(shape: Shape, columns: [Str], rows: [Row], is_descending: Bool) 
       only_the_current_parent_matters(stream, row, is_descending)
     }
 
-    if stream.push(row) is some(parent) { parents.push(parent) }
+    finished = stream.push(row) catch error {
+      prove not (may_follow(shape, columns, rows[..done], row)
+        and is_sorted_at(rows, key_columns, done, is_descending))
+      fail error
+    }
+
+    if finished is some(parent) { parents.push(parent) }
   }
 
   proof keys_in_order_differ(stream.keys(), is_descending)

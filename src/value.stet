@@ -2,6 +2,7 @@
 
 part value_spec
 
+import big
 import json
 
 // One cell of a row. Two values are the same only if they're of the same kind and exactly alike,
@@ -69,16 +70,24 @@ pub fn Value.write_json(self, edit out: Text) {
   }
 }
 
-// Whether this value sorts strictly before `other`. Numbers and times go by their size, and text by
-// its bytes. NaN follows every other float. Different kinds go by `rank`, so null is last.
+// Whether this value sorts strictly before `other`. Times go by their size, and text by its bytes.
+// Numbers go by their exact size whichever kinds they are, since one column may hold several kinds,
+// and NaN follows them all. Other kinds go by `rank`, so null is last.
 pub fn Value.is_before(self, other: Value) -> Bool {
   claim result == sorts_before(self, other)
 
   match (self, other) {
     (:bool(a), :bool(b)) => a < b
     (:int(a), :int(b)) => a < b
+    (:int(a), :float(b)) => b.compare_with_int(a) > 0
+    (:float(a), :int(b)) => a.compare_with_int(b) < 0
     (:float(a), :float(b)) => a.is_before(b)
     (:decimal(a), :decimal(b)) => a.is_before(b)
+    (:decimal(a), _) if as_decimal(other) is some(b) => a.is_before(b)
+    (_, :decimal(b)) if as_decimal(self) is some(a) => a.is_before(b)
+    // What's left are the floats that aren't finite, and only -Infinity is before a decimal.
+    (:decimal(_), :float(b)) => b.number() != -F64.infinity()
+    (:float(a), :decimal(_)) => a.number() == -F64.infinity()
     (:text(a), :text(b)) => a < b
     (:bytes(a), :bytes(b)) => a < b
     (:time(a), :time(b)) => a < b
@@ -90,19 +99,51 @@ fn Float.is_before(self, other: Float) -> Bool {
   if other.number().is_nan() { not @number().is_nan() } else { @number() < other.number() }
 }
 
+// Returns -1, 0 or 1 if this float sorts before, with or after `other`.
+fn Float.compare_with_int(self, other: Int) -> Int {
+  rounded = F64(other)
+  if @number() < rounded { return -1 }
+  if @number() != rounded { return 1 }
+
+  // Many large ints round to one float, and the largest round to one that no int is.
+  whole = @number().to_int() else return 1
+  if whole < other { -1 } else if whole > other { 1 } else { 0 }
+}
+
 fn Numeric.is_before(self, other: Numeric) -> Bool {
   (@number.compare(other.number) else panic("a Numeric can always be compared")) < 0
 }
 
+// Returns the decimal of exactly the same size, or none unless this is an int or a finite float.
+fn as_decimal(value: Value) -> Numeric? {
+  digits = match value {
+    :int(number) => "{number}"
+    :float(float) => try exact_digits(float.number())
+    else => return none
+  }
+
+  Numeric { number: json.Number.of(digits) else panic("those digits are a JSON number") }
+}
+
+// Returns none unless the float is finite. The digits that it prints as wouldn't do, since those of
+// 2^60 are a different int.
+fn exact_digits(number: F64) -> Text? {
+  (fraction, exponent) = number.frexp()
+  whole = try big.Integer.from_float(fraction.ldexp(53))
+
+  // The number is whole * 2^twos, and to halve is to multiply by 5 and divide by 10.
+  twos = exponent - 53
+  if twos >= 0 { return "{whole.shl(twos)}" }
+  "{whole.mul(big.Integer.from_int(5).pow(-twos))}e{twos}"
+}
+
 table rank(value: Value) -> Int {
-  :bool(_)    => 0
-  :int(_)     => 1
-  :float(_)   => 2
-  :decimal(_) => 3
-  :text(_)    => 4
-  :bytes(_)   => 5
-  :time(_)    => 6
-  :null       => 7
+  :bool(_)                            => 0
+  :int(_) or :float(_) or :decimal(_) => 1
+  :text(_)                            => 2
+  :bytes(_)                           => 3
+  :time(_)                            => 4
+  :null                               => 5
 }
 
 // Whether key `a` is strictly before key `b` in `order by k1, k2, …`, with nulls last.

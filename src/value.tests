@@ -5,20 +5,30 @@ fn rising() -> List<Value> {
   [
     :bool(false),
     :bool(true),
-    :int(Int.min_value()),
-    :int(9),
-    :int(10),
     Value.of_float(-F64.infinity()),
+    decimal("-1e400"),
+    Value.of_float(-F64.max_value()),
+    :int(Int.min_value()),
+    decimal("-10"),
     Value.of_float(-2.0),
     Value.of_float(-1.0),
+    :int(0),
+    decimal("4.9e-324"),
+    Value.of_float(5e-324),
+    decimal("5e-324"),
+    decimal("0.1"),
+    Value.of_float(0.1),
     Value.of_float(0.5),
-    Value.of_float(F64.infinity()),
-    Value.of_float(F64.nan()),
-    decimal("-10"),
+    :int(9),
     decimal("9.50"),
-    decimal("10"),
+    :int(10),
+    decimal("11"),
     decimal("100000000000000000000000000000000000000001"),
     decimal("100000000000000000000000000000000000000002"),
+    Value.of_float(F64.max_value()),
+    decimal("1e400"),
+    Value.of_float(F64.infinity()),
+    Value.of_float(F64.nan()),
     :text(""),
     :text("10"),
     :text("9"),
@@ -34,7 +44,7 @@ fn rising() -> List<Value> {
   ]
 }
 
-test "values sort by their size within a kind, and null is last" {
+test "values sort by their size, numbers of all kinds together, and null is last" {
   values = rising()
   for i, a in values {
     for j, b in values {
@@ -60,7 +70,7 @@ test "a float and a decimal keep exactly what they were given" {
   expect decimal("12.50") is :decimal(numeric) and numeric.digits() == "12.50"
 }
 
-// The proofs about the order take std's comparison of decimals on trust.
+// The proofs about the order take the comparison of decimals on trust.
 test "decimals sort by their exact size, however they are written" {
   var written = List<(Int, Value)>()
   for hundredths in [-1000, -101, -100, -99, -1, 0, 1, 9, 10, 99, 100, 101, 950, 1000] {

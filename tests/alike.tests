@@ -11,13 +11,15 @@ fn ties() -> List<(Value, Value)> {
     (Value.of_float(-0.0), Value.of_float(0.0)),
     (decimal("1.0"), decimal("1.00")),
     (decimal("0"), decimal("-0")),
+    (Value.int(1), Value.of_float(1.0)),
+    (Value.int(1), decimal("1")),
+    (Value.int(0), Value.of_float(-0.0)),
+    (Value.of_float(-0.0), decimal("0")),
   ]
 }
 
 fn alike() -> List<(Value, Value)> {
   ties() + [
-    (Value.int(1), Value.of_float(1.0)),
-    (Value.int(1), decimal("1")),
     (Value.text("a"), Value.bytes(['a'])),
     (Value.text("a"), Value.text("a ")),
     (Value.text(""), Value.null),
