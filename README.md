@@ -112,7 +112,7 @@ src/proved.stet has the claims about a whole stream.
   each key is the same as the one before it or strictly follows that. It then gives the records
   that `fold` does.
 - **Floats.** `Value.of_float` keeps every bit of a number, so 0.0 isn't -0.0, and makes all NaNs
-  one value.
+  one value. `Float.number` gives the same number back.
 
 **Where the proofs stop**
 - For top-level keys that hold decimals, the claims about `ascending` and `descending` assume that

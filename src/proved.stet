@@ -9,6 +9,12 @@ import ./shape { Shape, ShapeError, has_no_repeats }
 import ./stream { Stream, is_rising }
 import ./value { Value, is_sortable, key_sorts_before }
 
+// A caller gets back exactly the float that they gave, and a NaN for a NaN.
+pub proof fn float_reads_back(number: F64) {
+  claim Value.of_float(number) is :float(float)
+    and if number.is_nan() { float.number().is_nan() } else { identical(float.number(), number) }
+}
+
 // A join's repeats do no harm: an accepted row may come again, and the second time it adds nothing.
 pub fn push_once_and_twice(edit once: Folder, edit twice: Folder, row: [Value]) {
   proved require identical(once, twice)
