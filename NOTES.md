@@ -2,7 +2,8 @@
 
 ## Open questions
 - **Is a child the same object under two parents?** Here it isn't. A child's key only has to be
-  unique under its parent, so line 1 of one order never disagrees with line 1 of another.
+  unique under its parent, so line 1 of one order never disagrees with line 1 of another. But then
+  product 7 can be "nut" in one order and "bolt" in another, and nothing is reported.
 - **What about the children of an absent child?** "Creates nothing" is taken to cover them: they are
   ignored with the rest of its columns, even if their own keys aren't null.
 - **What about a top-level key that is all null?** The spec only speaks of children. Such a row is
@@ -11,6 +12,13 @@
   1.00, and the int 1 and the float 1.0, but a database sorts each pair as one. `fold` gives two
   parents, while a Stream refuses the second as out of order, since their rows may be interleaved.
   So rule 6 wins over rule 7.
+- **Should a Stream check a caller's own order?** It trusts it to be strict. With one like `<=`, the
+  keys 1.0, 1.00 and 1.0 give the first parent in two pieces, and no error. It could refuse two keys
+  that each come before the other. But that would also stop a caller who passes `!=` on purpose,
+  for rows that are grouped by parent and not sorted by its key.
+- **Should leaving out `Stream.finish` be a compile error?** It compiles, and the last parent is
+  silently lost. `must finish` would prevent that, but every caller would then have to catch each
+  failure while a Stream is open, in order to finish it.
 
 ## Rules that must always hold
 1. Every parent and child in my rows is in the result exactly once, under its own parent, however
@@ -29,10 +37,9 @@
 - An error's message shows keys, but not the values of fields, which may be private.
 - A Stream refuses two different keys that tie in its order, such as "Bo" and "bo" when case is
   ignored, since the database may interleave their rows.
-- A Stream trusts a caller's own order to be strict. One like `<=` can split a parent.
 - Values of different kinds sort as bool, number, text, bytes, time and then null. Numbers go by
   their exact size, so the float 0.1 is just after the decimal 0.1.
 - Every NaN is the same value, and sorts after every number. 0.0 and -0.0 are different values.
 - Two columns may have the same name, as long as the shape doesn't use it.
-- In JSON, fields come before lists. Bytes are base64, times are RFC 3339, and a float that isn't
-  finite is a string.
+- In JSON, fields come before lists. Bytes are base64, and a float that isn't finite is a string.
+  Times are RFC 3339, except that a year outside 0 to 9999 has a sign and six digits.

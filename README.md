@@ -71,11 +71,13 @@ A Value is `:null`, `:bool(b)`, `:int(n)`, `:text(t)`, `:bytes(b)`, `:time(momen
   as null, and differs from any other value.
 - A Stream expects the top-level keys to be `ascending`: column by column, numbers and times by size,
   text by its bytes, and nulls last. One column may mix ints, floats and decimals.
-  **A database's collation may sort text another way.** Sort by bytes in the query (`collate "C"` in
-  Postgres), or pass your own
+  There's also `rowfold.descending`. The rows of one parent may be in any order.
+- **A database may sort another way.** Its collation may not go by bytes, and SQLite puts nulls
+  first. Say `collate "C"` (in Postgres) or `nulls last` in the query, or pass your own
   `comes_before: fn([Value], [Value]) -> Bool`. It has to be strict, like `<` and not `<=`, or a
-  parent could come back in two pieces. There's also `rowfold.descending`. The rows of one parent
-  may be in any order.
+  parent could come back in two pieces.
+- A Stream refuses a key that differs from the current one but ties with it in the order, as the
+  decimal `1.00` does with `1.0`, or the float `1.0` with the int `1`. `fold` gives two parents.
 
 ## Errors
 A ShapeError comes before any row is read: `:unknown_column`, `:ambiguous_column`, `:repeated_name`
@@ -127,10 +129,10 @@ a decimal can be compared with another number, the depth of a shape's nesting, t
 and an index in a Conflict's message.
 
 **Only tested:** which object, field, values and earlier row a conflict names, which error a bad
-shape gets, that `fold` reports the first bad row, the errors' messages, reading a decimal, the
-order of different kinds of values, and JSON. The tests compare both ways of folding with a plain
-model on generated shapes and rows, with SQLite's own nesting of a real join, and with the tables
-that long joins were made from.
+shape gets, that `fold` reports the first bad row, the errors' messages, reading a decimal, that
+decimals and mixed kinds of number sort by size, the order of the other kinds, and JSON. The tests
+compare both ways of folding with a plain model on generated shapes and rows, with SQLite's own
+nesting of a real join, and with the tables that long joins were made from.
 
 A row costs one hash lookup for each level. test/large.stet folds joins of 1.2 million rows, in 0.2
 to 2 seconds each.
