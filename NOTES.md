@@ -1,24 +1,10 @@
 # Notes
 
 ## Open questions
-- **Is a child the same object under two parents?** Here it isn't. A child's key only has to be
-  unique under its parent, so line 1 of one order never disagrees with line 1 of another. But then
-  product 7 can be "nut" in one order and "bolt" in another, and nothing is reported.
-- **What about the children of an absent child?** "Creates nothing" is taken to cover them: they are
-  ignored with the rest of its columns, even if their own keys aren't null.
-- **What about a top-level key that is all null?** The spec only speaks of children. Such a row is
-  refused, since skipping it would silently lose whatever children it has.
-- **Are keys that tie "sorted"?** 0.0 and -0.0 are two keys here, and so are the decimals 1.0 and
-  1.00, and the int 1 and the float 1.0, but a database sorts each pair as one. `fold` gives two
-  parents, while a Stream refuses the second as out of order, since their rows may be interleaved.
-  So rule 6 wins over rule 7.
 - **Should a Stream check a caller's own order?** It trusts it to be strict. With one like `<=`, the
   keys 1.0, 1.00 and 1.0 give the first parent in two pieces, and no error. It could refuse two keys
   that each come before the other. But that would also stop a caller who passes `!=` on purpose,
   for rows that are grouped by parent and not sorted by its key.
-- **Should leaving out `Stream.finish` be a compile error?** It compiles, and the last parent is
-  silently lost. `must finish` would prevent that, but every caller would then have to catch each
-  failure while a Stream is open, in order to finish it.
 
 ## Rules that must always hold
 1. Every parent and child in my rows is in the result exactly once, under its own parent, however
@@ -28,15 +14,21 @@
 4. If two rows disagree about the same object, I'm told. No value silently wins.
 5. A row that is refused leaves nothing behind in the result.
 6. A stream refuses a parent key that is out of order, so I never get one parent in two pieces.
-7. Sorted rows give me the same records whether I stream them or fold them all at once.
+7. Sorted rows, whose different keys are strictly in order, give me the same records whether I stream
+   them or fold them all at once.
 
 ## Other rules that a user would notice
+- A child's key identifies it only under its own parent. So product 7 can be "nut" in one order and
+  "bolt" in another, with no conflict.
+- The children of an absent child are ignored, even if their own keys aren't null.
+- A row whose top-level key is all null is refused.
+- Keys that differ but tie, such as the decimals 1.0 and 1.00, are two parents to `fold`. A Stream
+  refuses the second, since the database may interleave their rows.
+- Leaving out `Stream.finish` compiles, and loses the last parent. README.md warns of that.
 - A row with several conflicts reports only the first: a parent before its children, and lists and
   fields in the order that the shape gives them.
 - Row numbers count the rows that were refused, so they match positions in the input.
 - An error's message shows keys, but not the values of fields, which may be private.
-- A Stream refuses two different keys that tie in its order, such as "Bo" and "bo" when case is
-  ignored, since the database may interleave their rows.
 - Values of different kinds sort as bool, number, text, bytes, time and then null. Numbers go by
   their exact size, so the float 0.1 is just after the decimal 0.1.
 - Every NaN is the same value, and sorts after every number. 0.0 and -0.0 are different values.
