@@ -119,15 +119,68 @@ pub fn stream_matches_fold(shape: Shape, columns: [Str], rows: [Row], is_descend
 
 // A stored function is only proved for those that the package gives it. This one stands for a
 // caller's own order, since `pairs` can say anything about any keys, so Stream's claims cover that.
-pub fn stream_in_own_order(shape: Shape, columns: [Str], take pairs: List<KeyPair>) -> Stream
-    fails ShapeError {
-  Stream.new(shape, columns, is_listed(_, _, pairs))
+pub fn streamed_in_own_order(
+  shape: Shape,
+  columns: [Str],
+  rows: [Row],
+  pairs: List<KeyPair>,
+) -> List<Record> fails ShapeError {
+  // A Stream never moves on to a key that the order also puts before the current one.
+  claim if succeeds {
+    every at in 1..result.size { not is_listed(result[at].key, result[at - 1].key, pairs) }
+  }
+
+  // Whether the order is like `<` or like `<=`, no parent comes in two pieces.
+  claim if succeeds and is_transitive(pairs) { has_no_repeats(keys_of(result)) }
+
+  var stream = Stream.new(shape, columns, is_listed(_, _, pairs)), parents = List<Record>()
+  for row in rows {
+    invariant parents == stream.returned
+
+    finished = stream.push(row) catch _ { continue }
+    if finished is some(parent) { parents.push(parent) }
+  }
+
+  spec keys = stream.keys()
+  prove is_rising(keys, (x, y) => is_listed(x, y, pairs))
+  if stream.finish() is some(parent) { parents.push(parent) }
+  prove keys_of(parents) == keys
+  proof if is_transitive(pairs) { rising_keys_differ(keys, pairs) }
+  parents
 }
 
 pub type KeyPair = (List<Value>, List<Value>)
 
 fn is_listed(a: [Value], b: [Value], pairs: [KeyPair]) -> Bool {
   pairs.any(pair => pair.0 == a and pair.1 == b)
+}
+
+spec fn is_transitive(pairs: [KeyPair]) -> Bool {
+  every first in pairs {
+    every second in pairs {
+      if first.1 == second.0 { pairs.has((first.0, second.1)) }
+    }
+  }
+}
+
+proof fn rising_keys_differ(keys: [List<Value>], pairs: List<KeyPair>) {
+  require is_transitive(pairs), is_rising(keys, (x, y) => is_listed(x, y, pairs))
+  claim has_no_repeats(keys)
+
+  prove every later in 0..keys.size {
+    every earlier in 0..later { keys[earlier] != keys[later] }
+  } by {
+    if earlier < later - 1 { own_order_reaches(keys, pairs, earlier, later - 1) }
+  }
+}
+
+proof fn own_order_reaches(keys: [List<Value>], pairs: List<KeyPair>, earlier: Int, later: Int) {
+  require is_transitive(pairs), is_rising(keys, (x, y) => is_listed(x, y, pairs))
+  require 0 <= earlier < later < keys.size
+  decreases later
+  claim is_listed(keys[earlier], keys[later], pairs)
+
+  if earlier < later - 1 { own_order_reaches(keys, pairs, earlier, later - 1) }
 }
 
 fn new_stream(shape: Shape, columns: [Str], is_descending: Bool) -> Stream fails ShapeError {

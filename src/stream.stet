@@ -19,8 +19,8 @@ pub unique type Stream {
   claim @folder.parent_keys().size <= 1
   claim every row in @folder.rows { @folder.parent_keys() == [@folder.key_in(row)] }
   claim if @folder.parent_keys().is_empty() { @returned.is_empty() and @returned_rows.is_empty() }
-  // Each parent's key comes after the one before it. In a strict order, that means that none
-  // repeats.
+  // Each parent's key is strictly after the one before it. Unless the order goes round in a circle,
+  // that means that none repeats.
   claim is_rising(keys_of(@returned) + @folder.parent_keys(), @comes_before)
   claim if has_no_repeats(keys_of(@returned)) {
     is_fold(@folder.shape, @folder.columns, @returned_rows, @returned)
@@ -30,7 +30,9 @@ internal spec fn is_rising(
   keys: [List<Value>],
   comes_before: fn([Value], [Value]) -> Bool,
 ) -> Bool {
-  every at in 1..keys.size { comes_before(keys[at - 1], keys[at]) }
+  every at in 1..keys.size {
+    comes_before(keys[at - 1], keys[at]) and not comes_before(keys[at], keys[at - 1])
+  }
 }
 
 // Every row that has been accepted.

@@ -1,6 +1,6 @@
 // A Stream in a caller's own order, which may let ties through, as `<=` does.
 
-import rowfold { RowError, Shape, Stream, Value }
+import rowfold { Record, RowError, Shape, Stream, Value }
 import ./helpers { row, rows }
 
 const columns: [Str] = ["k", "i"]
@@ -70,4 +70,70 @@ test "names that tie are two parents to fold" {
     `{"k":"bo","items":[{"i":2}]}`,
     `{"k":"Cy","items":[{"i":4}]}`,
   ]
+}
+
+// With so few keys and ranks, rows often tie or go back to an earlier parent.
+type Key = Int where 0 <= it <= 3
+type Rank = Int where 0 <= it <= 2
+
+fn key_in(cells: [Value]) -> Int {
+  :int(key) = cells[0] else panic("the key is an int")
+  key
+}
+
+data Outcome {
+  accepted: List<List<Value>> = [],
+  errors: List<RowError> = [],
+  parents: List<Record> = [],
+}
+
+// Streams a row for each key, and goes on past errors.
+fn outcome_of(keys: [Key], take comes_before: fn([Value], [Value]) -> Bool) -> Outcome {
+  var stream = Stream.new(shape(), columns, comes_before), outcome = Outcome {}
+  for item, key in keys {
+    cells = row("{key} {item}")
+    finished = stream.push(cells) catch error {
+      outcome.errors.push(error)
+      continue
+    }
+
+    outcome.accepted.push(cells)
+    if finished is some(parent) { outcome.parents.push(parent) }
+  }
+
+  if stream.finish() is some(parent) { outcome.parents.push(parent) }
+  outcome
+}
+
+fn by_rank(a: [Value], b: [Value], ranks: [Rank; 4], lets_ties_through: Bool) -> Bool {
+  (left, right) = (ranks[key_in(a)], ranks[key_in(b)])
+  if lets_ties_through { left <= right } else { left < right }
+}
+
+test "<= gives just what < does, and each parent comes whole" (keys: List<Key>, ranks: [Rank; 4]) {
+  outcome = outcome_of(keys, by_rank(_, _, ranks, true))
+  expect outcome.parents == rowfold.fold(shape(), columns, outcome.accepted)
+  expect outcome == outcome_of(keys, by_rank(_, _, ranks, false))
+}
+
+fn by_table(a: [Value], b: [Value], is_before: [[Bool; 4]; 4]) -> Bool {
+  is_before[key_in(a)][key_in(b)]
+}
+
+test "in any order at all, a key is refused if it goes back or ties" (
+  keys: List<Key>,
+  is_before: [[Bool; 4]; 4],
+) {
+  var current = keys.first() else return
+  var errors = List<RowError>()
+  for index, key in keys {
+    ties = is_before[current][key] == is_before[key][current]
+    if key != current and (ties or is_before[key][current]) {
+      errors.push(:out_of_order(index + 1, [:int(key)], [:int(current)]))
+    } else {
+      current = key
+    }
+  }
+
+  expect outcome_of(keys, by_table(_, _, is_before)).errors == errors
 }
