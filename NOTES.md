@@ -1,11 +1,5 @@
 # Notes
 
-## Open questions
-- **Should a Stream check a caller's own order?** It trusts it to be strict. With one like `<=`, the
-  keys 1.0, 1.00 and 1.0 give the first parent in two pieces, and no error. It could refuse two keys
-  that each come before the other. But that would also stop a caller who passes `!=` on purpose,
-  for rows that are grouped by parent and not sorted by its key.
-
 ## Rules that must always hold
 1. Every parent and child in my rows is in the result exactly once, under its own parent, however
    often the join repeated it.
@@ -13,9 +7,11 @@
 3. A child whose key columns are all null creates nothing.
 4. If two rows disagree about the same object, I'm told. No value silently wins.
 5. A row that is refused leaves nothing behind in the result.
-6. A stream refuses a parent key that is out of order, so I never get one parent in two pieces.
+6. A stream refuses a parent key that is out of order, so I never get one parent in two pieces. That
+   holds whether I write my own order like `<` or like `<=`, and even if I go on past errors.
 7. Sorted rows, whose different keys are strictly in order, give me the same records whether I stream
    them or fold them all at once.
+8. A stream never moves on to a key that my order also puts before the current one.
 
 ## Other rules that a user would notice
 - A child's key identifies it only under its own parent. So product 7 can be "nut" in one order and

@@ -74,10 +74,15 @@ A Value is `:null`, `:bool(b)`, `:int(n)`, `:text(t)`, `:bytes(b)`, `:time(momen
   There's also `rowfold.descending`. The rows of one parent may be in any order.
 - **A database may sort another way.** Its collation may not go by bytes, and SQLite puts nulls
   first. Say `collate "C"` (in Postgres) or `nulls last` in the query, or pass your own
-  `comes_before: fn([Value], [Value]) -> Bool`. It has to be strict, like `<` and not `<=`, or a
-  parent could come back in two pieces.
-- A Stream refuses a key that differs from the current one but ties with it in the order, as the
-  decimal `1.00` does with `1.0`, or the float `1.0` with the int `1`. `fold` gives two parents.
+  `comes_before: fn([Value], [Value]) -> Bool`. You may write it like `<` or like `<=`.
+- Two different keys tie if the order puts neither first, or each before the other. In `ascending`,
+  the decimal `1.00` ties with `1.0`, and the float `1.0` with the int `1`. A Stream refuses the
+  second as out of order, while `fold` gives two parents. The current parent's own key is never out
+  of order.
+- `!=` ties every pair of keys, so a Stream with that order never gets past the first parent. Rows
+  that are grouped by parent but not sorted belong in a Folder.
+- **A Stream can't see that your order goes round in a circle, or changes its answers,** since it
+  holds only one parent. With such an order, a parent can come back in two pieces, with no error.
 
 ## Errors
 A ShapeError comes before any row is read: `:unknown_column`, `:ambiguous_column`, `:repeated_name`
@@ -86,7 +91,7 @@ or `:empty_key`. A RowError refuses one row, and gives its number, counting from
 | Case | When |
 |-|-|
 | `:conflict` | An earlier row gave the same object another value. It has the keys, the field, both row numbers and both values |
-| `:out_of_order` | In a Stream, the parent's key is neither the current one nor after it |
+| `:out_of_order` | In a Stream, the parent's key is neither the current one nor strictly after it |
 | `:null_parent_key` | The top-level key is all null |
 | `:wrong_width` | The row doesn't have one value for each column |
 
@@ -106,9 +111,12 @@ src/proved.stet has the claims about a whole stream.
   was accepted, and its error has that row's number and reason. `fold` fails exactly when a Folder
   would refuse the shape or a row. A refused row leaves nothing in any record.
 - **A Stream, with any `comes_before`.** It holds at most one parent. It accepts a different one
-  exactly when the row is well formed and `comes_before` puts its key after the current one, and
-  only then returns the current one. Each parent that `push` or `finish` returns is what the rows
-  accepted since it began fold into.
+  exactly when the row is well formed and `comes_before` puts its key after the current one and not
+  also before it, and only then returns the current one. Each parent that `push` or `finish` returns
+  is what the rows accepted since it began fold into.
+- **A Stream in your own order, like `<` or `<=`.** No parent comes in two pieces, even if you go on
+  past errors. The order only has to be transitive: if it puts a before b, and b before c, then it
+  puts a before c.
 - **A Stream that's `ascending` or `descending`.** Those are strict orders, so no parent comes in
   two pieces, even if you go on past errors. It accepts all the rows exactly when `fold` does and
   each key is the same as the one before it or strictly follows that. It then gives the records
@@ -119,7 +127,7 @@ src/proved.stet has the claims about a whole stream.
 **Where the proofs stop**
 - For top-level keys that hold decimals, the claims about `ascending` and `descending` assume that
   comparing a decimal with any other number gives a consistent order. That's only tested.
-- Nothing checks that your own `comes_before` is a strict order, or that it returns. As long as no key
+- Nothing checks that your own `comes_before` is transitive, or that it returns. As long as no key
   comes twice, the Stream's parents are still proved to be what its accepted rows fold into.
 - The claims are about calls that return. The indexes that match a shape, fold rows and read a
   record are proved to be in range.

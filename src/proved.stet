@@ -92,7 +92,17 @@ pub fn streamed(shape: Shape, columns: [Str], rows: [Row], is_descending: Bool) 
       only_the_current_parent_matters(stream, row, is_descending)
     }
 
+    spec next = stream.folder.key_in(row)
+    prove next == cells(row, key_columns)
+    prove stream.folder.admits(row) == rules.is_well_formed(shape, columns, row)
+    spec held = stream.folder.parent_keys()
+    spec is_later = held.size == 1 and held[0] != next and goes_before(held[0], next, is_descending)
+    prove if is_later { not goes_before(next, held[0], is_descending) } by {
+      value.key_order_is_one_way(held[0], next)
+    }
+
     finished = stream.push(row) catch error {
+      prove not (is_later and rules.is_well_formed(shape, columns, row))
       prove not (may_follow(shape, columns, rows[..done], row)
         and is_sorted_at(rows, key_columns, done, is_descending))
       fail error

@@ -46,7 +46,8 @@ spec fn listed(parent: Record?) -> [Record] {
 }
 
 // `columns` names the values of each row, in order. `comes_before` says whether one parent's key
-// is strictly before another's, and has to match the query's `order by`.
+// is before another's, and has to match the query's `order by`. It may be like `<` or like `<=`:
+// two different keys tie if it puts neither first, or each before the other.
 pub fn Stream.new(
   shape: Shape,
   columns: [Str],
@@ -74,7 +75,7 @@ pub fn Stream.push(edit self, row: [Value]) -> Record? fails RowError {
   claim fails
     == (not (old @folder).admits(row)
       or if begins_another {
-        not @comes_before(held[0], next)
+        not @comes_before(held[0], next) or @comes_before(next, held[0])
       } else {
         contradicts(@folder.shape, @folder.columns, old @folder.rows, row)
       })
@@ -120,7 +121,7 @@ pub fn Stream.push(edit self, row: [Value]) -> Record? fails RowError {
   var finished: Record? = none
   if @folder.last_parent_key() is some(previous) and previous != key {
     // Keys that differ but tie are refused too, since the database may interleave their rows.
-    if not @comes_before(previous, key) {
+    if not @comes_before(previous, key) or @comes_before(key, previous) {
       fail :out_of_order(row: @folder.row_count, key, previous)
     }
 

@@ -114,3 +114,11 @@ pub proof fn key_order_is_transitive(a: [Value], b: [Value], c: [Value]) {
     key_order_is_transitive(a[1..], b[1..], c[1..])
   }
 }
+
+pub proof fn key_order_is_one_way(a: [Value], b: [Value]) {
+  require is_sortable(a), is_sortable(b)
+  claim not (key_sorts_before(a, b) and key_sorts_before(b, a))
+
+  no_key_sorts_before_itself(a)
+  if key_sorts_before(a, b) and key_sorts_before(b, a) { key_order_is_transitive(a, b, a) }
+}
