@@ -125,8 +125,9 @@ src/proved.stet has the claims about a whole stream.
   one value. `Float.number` gives the same number back.
 
 **Where the proofs stop**
-- For top-level keys that hold decimals, the claims about `ascending` and `descending` assume that
-  comparing a decimal with any other number gives a consistent order. That's only tested.
+- If a top-level key column holds decimals, the claims about `ascending` and `descending` assume that
+  decimals compare consistently with each other. Only if one column mixes them with ints or floats
+  do they assume that of all numbers together. Both are only tested.
 - Nothing checks that your own `comes_before` is transitive, or that it returns. As long as no key
   comes twice, the Stream's parents are still proved to be what its accepted rows fold into.
 - The claims are about calls that return. The indexes that match a shape, fold rows and read a

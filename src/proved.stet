@@ -41,9 +41,7 @@ pub fn streamed_parents(
   rows: [Row],
   is_descending: Bool,
 ) -> List<Record> fails ShapeError {
-  claim if succeeds and every key in keys_of(result) { is_sortable(key) } {
-    has_no_repeats(keys_of(result))
-  }
+  claim if succeeds and is_sortable(keys_of(result)) { has_no_repeats(keys_of(result)) }
 
   var stream = new_stream(shape, columns, is_descending), parents = List<Record>()
   for row in rows {
@@ -57,7 +55,7 @@ pub fn streamed_parents(
   prove is_in_order(keys, is_descending)
   if stream.finish() is some(parent) { parents.push(parent) }
   prove keys_of(parents) == keys
-  proof if every key in keys { is_sortable(key) } { keys_in_order_differ(keys, is_descending) }
+  proof if is_sortable(keys) { keys_in_order_differ(keys, is_descending) }
   parents
 }
 
@@ -66,8 +64,9 @@ pub fn streamed_parents(
 pub fn streamed(shape: Shape, columns: [Str], rows: [Row], is_descending: Bool) -> List<Record>
     fails ShapeError | RowError {
   spec key_columns = shape.key_columns(columns)
+  spec all_keys = keys_in(rows, key_columns)
 
-  proved require every row in rows { is_sortable(cells(row, key_columns)) }
+  proved require is_sortable(all_keys)
   claim succeeds
     == (shape.fits(columns) and every at, row in rows {
       may_follow(shape, columns, rows[..at], row)
@@ -79,7 +78,7 @@ pub fn streamed(shape: Shape, columns: [Str], rows: [Row], is_descending: Bool) 
   var stream = new_stream(shape, columns, is_descending), parents = List<Record>()
   for done, row in rows {
     invariant parents == stream.returned and stream.rows() == rows[..done]
-    invariant every key in stream.keys() { is_sortable(key) }
+    invariant every key in stream.keys() { all_keys.has(key) }
     invariant is_in_order(stream.keys(), is_descending)
     invariant stream.folder.parent_keys()
       == if done == 0 { [] } else { [cells(rows[done - 1], key_columns)] }
@@ -88,16 +87,18 @@ pub fn streamed(shape: Shape, columns: [Str], rows: [Row], is_descending: Bool) 
         and is_sorted_at(rows, key_columns, at, is_descending)
     }
 
+    spec next = stream.folder.key_in(row)
+    prove next == cells(row, key_columns) and next == all_keys[done]
+    proof some_keys_are_sortable(stream.keys() + [next], all_keys)
     proof if is_sorted_at(rows, key_columns, done, is_descending) {
       only_the_current_parent_matters(stream, row, is_descending)
     }
 
-    spec next = stream.folder.key_in(row)
-    prove next == cells(row, key_columns)
     prove stream.folder.admits(row) == rules.is_well_formed(shape, columns, row)
     spec held = stream.folder.parent_keys()
     spec is_later = held.size == 1 and held[0] != next and goes_before(held[0], next, is_descending)
     prove if is_later { not goes_before(next, held[0], is_descending) } by {
+      prove all_keys.has(held[0]) and all_keys.has(next)
       value.key_order_is_one_way(held[0], next)
     }
 
@@ -111,6 +112,7 @@ pub fn streamed(shape: Shape, columns: [Str], rows: [Row], is_descending: Bool) 
     if finished is some(parent) { parents.push(parent) }
   }
 
+  proof some_keys_are_sortable(stream.keys(), all_keys)
   proof keys_in_order_differ(stream.keys(), is_descending)
   if stream.finish() is some(parent) { parents.push(parent) }
   parents
@@ -118,7 +120,7 @@ pub fn streamed(shape: Shape, columns: [Str], rows: [Row], is_descending: Bool) 
 
 // So whenever a Stream accepts all the rows, `fold` does too, and their records are equal.
 pub fn stream_matches_fold(shape: Shape, columns: [Str], rows: [Row], is_descending: Bool) -> Bool {
-  proved require every row in rows { is_sortable(cells(row, shape.key_columns(columns))) }
+  proved require is_sortable(keys_in(rows, shape.key_columns(columns)))
   claim succeeds and result
 
   from_stream = streamed(shape, columns, rows, is_descending) catch _ { return true }
@@ -201,6 +203,15 @@ fn new_stream(shape: Shape, columns: [Str], is_descending: Bool) -> Stream fails
   }
 }
 
+spec fn keys_in(rows: [Row], key_columns: [Int]) -> [List<Value>] {
+  rows.map(row => cells(row, key_columns))
+}
+
+proof fn some_keys_are_sortable(keys: [List<Value>], all_keys: [List<Value>]) {
+  require is_sortable(all_keys), every key in keys { all_keys.has(key) }
+  claim is_sortable(keys)
+}
+
 // Whether the row at `at` has the same parent as the row before it, or one that goes after that.
 spec fn is_sorted_at(rows: [Row], key_columns: [Int], at: Int, is_descending: Bool) -> Bool {
   if not 0 < at < rows.size { return true }
@@ -213,7 +224,7 @@ proof fn only_the_current_parent_matters(stream: Stream, row: Row, is_descending
   spec next = stream.folder.key_in(row)
 
   require is_in_order(stream.keys(), is_descending)
-  require is_sortable(next), every key in stream.keys() { is_sortable(key) }
+  require is_sortable(stream.keys() + [next])
   require every held in stream.folder.parent_keys() {
     held == next or goes_before(held, next, is_descending)
   }
@@ -222,6 +233,7 @@ proof fn only_the_current_parent_matters(stream: Stream, row: Row, is_descending
     == (stream.folder.parent_keys() == [next]
       and contradicts(stream.folder.shape, stream.folder.columns, stream.folder.rows, row))
 
+  some_keys_are_sortable(stream.keys(), stream.keys() + [next])
   keys_in_order_differ(stream.keys(), is_descending)
   if stream.folder.parent_keys() != [next] {
     keys_in_order_differ(stream.keys() + [next], is_descending)
@@ -242,7 +254,7 @@ spec fn is_in_order(keys: [List<Value>], is_descending: Bool) -> Bool {
 }
 
 proof fn keys_in_order_differ(keys: [List<Value>], is_descending: Bool) {
-  require is_in_order(keys, is_descending), every key in keys { is_sortable(key) }
+  require is_in_order(keys, is_descending), is_sortable(keys)
   claim has_no_repeats(keys)
 
   prove every later in 0..keys.size {
@@ -254,7 +266,7 @@ proof fn keys_in_order_differ(keys: [List<Value>], is_descending: Bool) {
 }
 
 proof fn order_reaches(keys: [List<Value>], is_descending: Bool, earlier: Int, later: Int) {
-  require is_in_order(keys, is_descending), every key in keys { is_sortable(key) }
+  require is_in_order(keys, is_descending), is_sortable(keys)
   require 0 <= earlier < later < keys.size
   decreases later
   claim goes_before(keys[earlier], keys[later], is_descending)

@@ -48,10 +48,23 @@ pub spec fn key_sorts_before(a: [Value], b: [Value]) -> Bool {
 
 spec fn is_number(value: Value) -> Bool { value is :int(_) | :float(_) | :decimal(_) }
 
-// Whether numbers are in a consistent order even with decimals among them. That rests on std's
-// `json.Number.compare`, which doesn't claim it, and on writing ints and floats as decimals. So
-// it's a condition of the proofs about keys that hold decimals, and the tests try it.
-spec fn decimals_are_ordered() -> Bool {
+// Whether decimals compare consistently with each other. std's `json.Number.compare` doesn't claim
+// that, so it's a condition of the proofs about a column that holds decimals, and the tests try it.
+spec fn std_orders_decimals() -> Bool {
+  opaque
+  every a: Numeric {
+    every b: Numeric {
+      not (is_less(a, b) and is_less(b, a)) and every c: Numeric {
+        if is_less(a, c) { is_less(a, b) or is_less(b, c) }
+      }
+    }
+  }
+}
+
+// Whether they still do with ints and floats among them, which also rests on `as_decimal`. It's
+// only a condition of the proofs about a column that mixes decimals with those, and the tests try
+// it too.
+spec fn mixed_numbers_are_ordered() -> Bool {
   opaque
   every a: Value {
     every b: Value {
@@ -67,13 +80,64 @@ spec fn is_ordered(a: Value, b: Value, c: Value) -> Bool {
     and if sorts_before(a, c) { sorts_before(a, b) or sorts_before(b, c) }
 }
 
-// True of every key that has no decimal, and of the others too unless there's a bug.
-pub spec fn is_sortable(key: [Value]) -> Bool {
-  every value in key { value is not :decimal(_) or decimals_are_ordered() }
+// What the proofs assume of two values in one column.
+spec fn can_compare(a: Value, b: Value) -> Bool {
+  match (a, b) {
+    (:decimal(_), :decimal(_)) => std_orders_decimals()
+    (:decimal(_), :int(_) | :float(_)) => mixed_numbers_are_ordered()
+    (:int(_) | :float(_), :decimal(_)) => mixed_numbers_are_ordered()
+    else => true
+  }
+}
+
+pub spec fn can_compare_keys(a: [Value], b: [Value]) -> Bool {
+  every column in 0..min(a.size, b.size) { can_compare(a[column], b[column]) }
+}
+
+// True of keys that have no decimals, and of any others too unless there's a bug.
+pub spec fn is_sortable(keys: [List<Value>]) -> Bool {
+  every a in keys {
+    every b in keys { can_compare_keys(a, b) }
+  }
+}
+
+spec fn has_mixed_column(keys: [List<Value>]) -> Bool {
+  any a in keys {
+    any b in keys {
+      any column in 0..min(a.size, b.size) {
+        a[column] is :decimal(_) and b[column] is :int(_) | :float(_)
+      }
+    }
+  }
+}
+
+// The claims about a whole stream say nothing of keys that aren't sortable, so this limits what
+// they may assume.
+pub proof fn sorting_assumes_no_more(keys: [List<Value>]) {
+  claim if every key in keys { key.all(value => value is not :decimal(_)) } { is_sortable(keys) }
+  claim if std_orders_decimals() and not has_mixed_column(keys) { is_sortable(keys) }
+  claim if mixed_numbers_are_ordered() { is_sortable(keys) }
+
+  if mixed_numbers_are_ordered() { decimals_are_among_the_numbers() }
+}
+
+proof fn decimals_are_among_the_numbers() {
+  require mixed_numbers_are_ordered()
+  claim std_orders_decimals()
+
+  prove every a: Numeric {
+    every b: Numeric {
+      every c: Numeric {
+        is_ordered(:decimal(a), :decimal(b), :decimal(c))
+          and not (is_less(a, b) and is_less(b, a))
+          and if is_less(a, c) { is_less(a, b) or is_less(b, c) }
+      }
+    }
+  }
 }
 
 proof fn values_are_ordered(a: Value, b: Value, c: Value) {
-  require is_sortable([a, b, c])
+  require can_compare(a, b), can_compare(b, c), can_compare(a, c)
   claim is_ordered(a, b, c)
 
   rounding_keeps_the_order(a, b)
@@ -102,7 +166,7 @@ proof fn ints_round_in_order(a: Int, b: Int) {
 pub proof fn no_key_sorts_before_itself(key: [Value]) { claim not key_sorts_before(key, key) }
 
 pub proof fn key_order_is_transitive(a: [Value], b: [Value], c: [Value]) {
-  require is_sortable(a), is_sortable(b), is_sortable(c)
+  require can_compare_keys(a, b), can_compare_keys(b, c), can_compare_keys(a, c)
   require key_sorts_before(a, b), key_sorts_before(b, c)
   decreases a.size
   claim key_sorts_before(a, c)
@@ -116,7 +180,7 @@ pub proof fn key_order_is_transitive(a: [Value], b: [Value], c: [Value]) {
 }
 
 pub proof fn key_order_is_one_way(a: [Value], b: [Value]) {
-  require is_sortable(a), is_sortable(b)
+  require can_compare_keys(a, b), can_compare_keys(a, a)
   claim not (key_sorts_before(a, b) and key_sorts_before(b, a))
 
   no_key_sorts_before_itself(a)
