@@ -94,7 +94,9 @@ pub fn streamed(shape: Shape, columns: [Str], rows: [Row], is_descending: Bool) 
       only_the_current_parent_matters(stream, row, is_descending)
     }
 
-    prove stream.folder.admits(row) == rules.is_well_formed(shape, columns, row)
+    // A later key doesn't tie with the current one, so the Stream has no cause to refuse it.
+    spec is_admitted = stream.folder.admits(row)
+    prove is_admitted == rules.is_well_formed(shape, columns, row)
     spec held = stream.folder.parent_keys()
     spec is_later = held.size == 1 and held[0] != next and goes_before(held[0], next, is_descending)
     prove if is_later { not goes_before(next, held[0], is_descending) } by {
@@ -103,7 +105,11 @@ pub fn streamed(shape: Shape, columns: [Str], rows: [Row], is_descending: Bool) 
     }
 
     finished = stream.push(row) catch error {
-      prove not (is_later and rules.is_well_formed(shape, columns, row))
+      prove if is_admitted and is_later {
+        not stream.comes_before(held[0], next) or stream.comes_before(next, held[0])
+      }
+
+      prove not (is_admitted and is_later) by { cases is_descending }
       prove not (may_follow(shape, columns, rows[..done], row)
         and is_sorted_at(rows, key_columns, done, is_descending))
       fail error
@@ -233,7 +239,6 @@ proof fn only_the_current_parent_matters(stream: Stream, row: Row, is_descending
     == (stream.folder.parent_keys() == [next]
       and contradicts(stream.folder.shape, stream.folder.columns, stream.folder.rows, row))
 
-  some_keys_are_sortable(stream.keys(), stream.keys() + [next])
   keys_in_order_differ(stream.keys(), is_descending)
   if stream.folder.parent_keys() != [next] {
     keys_in_order_differ(stream.keys() + [next], is_descending)

@@ -172,7 +172,6 @@ pub proof fn key_order_is_transitive(a: [Value], b: [Value], c: [Value]) {
   claim key_sorts_before(a, c)
 
   values_are_ordered(a[0], c[0], b[0])
-  values_are_ordered(b[0], a[0], c[0])
   values_are_ordered(c[0], b[0], a[0])
   if not sorts_before(a[0], b[0]) and not sorts_before(b[0], c[0]) {
     key_order_is_transitive(a[1..], b[1..], c[1..])
