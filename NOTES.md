@@ -12,6 +12,11 @@
 7. Sorted rows, whose different keys are strictly in order, give me the same records whether I stream
    them or fold them all at once.
 8. A stream never moves on to a key that my order also puts before the current one.
+9. A single child is never chosen for me. If an object's rows don't all name the same one, I'm told,
+   whatever their order.
+10. No record that I'm given lacks a required child.
+11. A list of values has exactly one entry for each child, however often the join repeated it, even
+    where two children's values are equal.
 
 ## Other rules that a user would notice
 - A child's key identifies it only under its own parent. So product 7 can be "nut" in one order and
@@ -21,13 +26,20 @@
 - Keys that differ but tie, such as the decimals 1.0 and 1.00, are two parents to `fold`. A Stream
   refuses the second, since the database may interleave their rows.
 - Leaving out `Stream.finish` compiles, and loses the last parent. README.md warns of that.
-- A row with several conflicts reports only the first: a parent before its children, and lists and
-  fields in the order that the shape gives them.
+- A row with several faults reports only the first of: wrong width, null top-level key, missing
+  required child, out of order, disagreement. Within one of those, an object comes before its
+  children, and fields and children go in the shape's order, each child with all that's below it.
+  A single child's key, whether it's missing or different, takes that child's turn, before its fields.
+- An object's first row, in an error, is the first that was accepted.
+- A list of values that's given an empty list of key columns is refused for the empty key.
+- Fields and children of all kinds share one set of names. A ShapeError's message calls a child of
+  any kind a list.
 - Row numbers count the rows that were refused, so they match positions in the input.
 - An error's message shows keys, but not the values of fields, which may be private.
 - Values of different kinds sort as bool, number, text, bytes, time and then null. Numbers go by
   their exact size, so the float 0.1 is just after the decimal 0.1.
 - Every NaN is the same value, and sorts after every number. 0.0 and -0.0 are different values.
 - Two columns may have the same name, as long as the shape doesn't use it.
-- In JSON, fields come before lists. Bytes are base64, and a float that isn't finite is a string.
-  Times are RFC 3339, except that a year outside 0 to 9999 has a sign and six digits.
+- In JSON, fields come first, and then children of all kinds in the shape's order. Bytes are base64,
+  and a float that isn't finite is a string. Times are RFC 3339, except that a year outside 0 to 9999
+  has a sign and six digits.
