@@ -237,7 +237,7 @@ fn Folder.conflict(self, row: [Value], index: Size, place: Size, field: Size) ->
     decreases at
 
     at = above.level
-    path.push(@levels[at].names.lists[above.list])
+    path.push(@levels[at].names.lists[above.list].name)
     keys.push(pick(row, @levels[at].key_columns))
   }
 

@@ -3,11 +3,12 @@
 must only panic explicitly
 
 import json
-import ./shape { Names }
+import ./shape { Label, Names }
 import ./value { Value }
 
 // An object, with its fields and its lists of children. `values` and `lists` are in the order that
-// the shape named them.
+// the shape named them. `lists` has children of every kind: in a list of values, each value is the
+// only field of a record.
 pub type Record {
   internal readonly names: Frozen<Names>,
   pub readonly key: List<Value>,
@@ -49,12 +50,33 @@ pub fn Record.field(self, name: Str) -> read Value? {
 // Returns a list of children, which may be empty, or none if the shape has no such list.
 pub fn Record.list(self, name: Str) -> [Record]? {
   from self
-  claim (result is none) == not @names.lists.has(name)
+  claim (result is none)
+    == not @names.lists.any(list => list.name == name and list.kind is :objects)
   claim if result is some(children) {
-    any at, list in @names.lists { list == name and children == @lists[at] }
+    any at, list in @names.lists { list.name == name and children == @lists[at] }
   }
 
-  @lists[try @names.lists.find_where(list => list == name)][..]
+  @lists[try @names.lists.find_where(list => list.name == name and list.kind is :objects)][..]
+}
+
+// Returns a list of plain values, which may be empty, or none if the shape has no such list.
+pub fn Record.value_list(self, name: Str) -> List<Value>? {
+  claim (result is none) == not @names.lists.any(list => list.name == name and list.kind is :values)
+  claim if result is some(values) {
+    any at, list in @names.lists {
+      list.name == name
+        and values.size == @lists[at].size
+        and every place, entry in @lists[at] { entry.values == [values[place]] }
+    }
+  }
+
+  at = try @names.lists.find_where(list => list.name == name and list.kind is :values)
+  @lists[at].map(entry => entry.only_value())
+}
+
+fn Record.only_value(self) -> read Value {
+  if @values.size != 1 { panic("an entry in a list of values has one field") }
+  @values[0]
 }
 
 // Returns a JSON object of the fields and then the lists. To get a type of your own, pass it to
@@ -73,11 +95,16 @@ pub fn Record.write_json(self, edit out: Text) {
   }
 
   for index, children in @lists {
-    begin_member(@names.lists[index], @values.size + index, edit out)
+    Label { name, kind } = @names.lists[index]
+    begin_member(name, @values.size + index, edit out)
     out.push('[')
     for position, child in children {
       if position > 0 { out.push(',') }
-      child.write_json(edit out)
+      if kind is :values {
+        child.only_value().write_json(edit out)
+      } else {
+        child.write_json(edit out)
+      }
     }
 
     out.push(']')

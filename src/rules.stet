@@ -21,7 +21,7 @@ pub spec fn is_fold(shape: Shape, columns: [Str], rows: [Row], records: [Record]
 
 pub spec fn is_filled_from(shape: Shape, columns: [Str], rows: [Row], record: Record) -> Bool {
   record.names.fields == shape.field_names()
-    and record.names.lists == shape.list_names()
+    and record.names.lists == shape.labels()
     and record.lists.size == shape.lists.size
     and every row in rows { record.values == cells(row, shape.field_columns(columns)) }
 }

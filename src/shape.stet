@@ -9,7 +9,10 @@ must only panic explicitly
 pub type Shape { key: List<Text>, fields: List<Field>, internal readonly lists: List<ChildList> }
 
 type Field { name: Text, column: Text }
-internal data ChildList { name: Text, shape: Shape }
+internal data ChildList { name: Text, kind: Kind, shape: Shape }
+
+// Children of every kind are folded as a list of objects. The kind says how that list is read.
+pub type Kind = objects | values
 
 // Starts a level whose objects are identified by these columns. A child's key only has to be unique
 // under its parent. Leave the parent's columns out of it, or it will never be all null.
@@ -32,10 +35,39 @@ pub fn Shape.field(take self, name: Str, column: Str? = none) -> Shape {
 // Adds a list of children.
 pub fn Shape.list(take self, name: Str, take children: Shape) -> Shape {
   claim result.key == old @key and result.fields == old @fields
-  claim result.lists == old @lists + [ChildList { name, shape: old children }]
+  claim result.lists == old @lists + [ChildList { name, kind: :objects, shape: old children }]
 
   var shape = self
-  shape.lists.push(ChildList { name, shape: children })
+  shape.lists.push(ChildList { name, kind: :objects, shape: children })
+  shape
+}
+
+// Adds a list of plain values, which is filled from the column of the same name unless `column`
+// names another. It has one value for each key, and the key is that column unless `keyed_by` names
+// others.
+pub fn Shape.value_list(
+  take self,
+  name: Str,
+  column: Str? = none,
+  keyed_by: [Str]? = none,
+) -> Shape {
+  claim result.key == old @key and result.fields == old @fields
+  claim result.lists.last() is some(added)
+    and result.lists == old @lists + [added]
+    and added.name == name
+    and added.kind is :values
+    and (if keyed_by is some(key) {
+      added.shape.key == key
+    } else {
+      added.shape.key == [column else name]
+    })
+    and added.shape.fields == [Field { name: column else name, column: column else name }]
+    and added.shape.lists == []
+
+  source = column else name
+  entries = if keyed_by is some(key) { Shape.keyed_by(key) } else { Shape.keyed_by([source]) }
+  var shape = self
+  shape.lists.push(ChildList { name, kind: :values, shape: entries.field(source) })
   shape
 }
 
@@ -62,7 +94,8 @@ fn describe(path: [Text]) -> Text {
 }
 
 // What the fields and lists of a level are called. All of the level's records share one copy.
-pub data Names { fields: List<Text>, lists: List<Text> }
+pub data Names { fields: List<Text>, lists: List<Label> }
+pub data Label { name: Text, kind: Kind }
 
 // The level above another, and which of its lists that other one fills.
 pub data Parent { level: Size, list: Size }
@@ -110,10 +143,12 @@ fn add_levels(edit levels: List<Level>, shape: Shape, parent: Parent?, path: [Te
 
   names = Names {
     fields: shape.fields.map(field => field.name),
-    lists: shape.lists.map(list => list.name),
+    lists: shape.lists.map(list => Label { name: list.name, kind: list.kind }),
   }
 
-  if first_repeat(names.fields + names.lists) is some(name) { fail :repeated_name(path, name) }
+  if first_repeat(names.fields + shape.lists.map(list => list.name)) is some(name) {
+    fail :repeated_name(path, name)
+  }
 
   level = levels.size
   levels.push(Level {

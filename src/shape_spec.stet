@@ -30,7 +30,11 @@ pub spec fn Shape.field_columns(self, columns: [Str]) -> [Int] {
 }
 
 pub spec fn Shape.field_names(self) -> [Text] { @fields.map(field => field.name) }
-pub spec fn Shape.list_names(self) -> [Text] { @lists.map(list => list.name) }
+spec fn Shape.list_names(self) -> [Text] { @lists.map(list => list.name) }
+
+internal spec fn Shape.labels(self) -> [Label] {
+  @lists.map(list => Label { name: list.name, kind: list.kind })
+}
 
 // There's one level for the top shape and one for each list in it, and each says what its shape
 // does.
@@ -47,7 +51,7 @@ spec fn is_partial_layout(levels: [Level], columns: [Str]) -> Bool {
       and level.field_columns == level.shape.field_columns(columns)
       and level.is_within(columns.size)
       and level.names.fields == level.shape.field_names()
-      and level.names.lists == level.shape.list_names()
+      and level.names.lists == level.shape.labels()
       and (level.parent is not some(above) or fills(levels, above, level.shape))
   }
 }

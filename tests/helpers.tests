@@ -40,3 +40,5 @@ pub fn order_shape() -> Shape {
     .list("items", Shape.keyed_by(["item"]).field("id", column: "item").field("sku"))
     .list("payments", Shape.keyed_by(["payment"]).field("cents"))
 }
+
+pub fn json_of_each(records: [Record]) -> List<Text> { records.map(record => record.json()) }

@@ -9,7 +9,8 @@ const cells: List<Value> = [:null, :int(0), :int(1), :text("1")]
 const columns: [Str] = ["a", "b", "c", "d", "e", "f"]
 
 type Row = List<Value>
-data Nesting { key: List<Int>, fields: List<Int>, lists: List<Nesting> }
+type Kind = list | value_list
+data Nesting { kind: Kind, key: List<Int>, fields: List<Int>, lists: List<Nesting> }
 data Object { key: List<Value>, values: List<Value>, lists: List<List<Object>> }
 
 fn cells_at(row: Row, positions: [Int]) -> List<Value> { positions.map(at => row[at]) }
@@ -33,12 +34,25 @@ fn model(nesting: Nesting, rows: [Row]) -> List<Object>? {
   objects
 }
 
-fn random_nesting(edit rng: random.Rng, depth: Int) -> Nesting {
-  Nesting {
-    key: List.filled_by(1 + rng.below(2), _ => rng.below(columns.size)),
-    fields: List.filled_by(rng.below(3), _ => rng.below(columns.size)),
-    lists: List.filled_by(rng.below(depth + 1), _ => random_nesting(edit rng, depth - 1)),
+// Each test runs with a shape that has only lists, and with one that has children of every kind.
+fn each_random_nesting(edit rng: random.Rng) -> Nesting {
+  kinds: List<Kind> = if each(true, false) { [:list] } else { copy Kind.all }
+  random_nesting(edit rng, :list, kinds, 3)
+}
+
+fn random_nesting(edit rng: random.Rng, kind: Kind, kinds: [Kind], depth: Int) -> Nesting {
+  key = List.filled_by(1 + rng.below(2), _ => rng.below(columns.size))
+  if kind is :value_list {
+    return Nesting { kind, key, fields: [rng.below(columns.size)], lists: [] }
   }
+
+  fields = List.filled_by(rng.below(3), _ => rng.below(columns.size))
+  lists = List.filled_by(rng.below(depth + 1), _ => {
+    inner = kinds[rng.below(kinds.size)]
+    random_nesting(edit rng, inner, kinds, depth - 1)
+  })
+
+  Nesting { kind, key, fields, lists }
 }
 
 // Most rows are an earlier one with a single cell changed, much as a join's are.
@@ -60,7 +74,15 @@ fn random_rows(edit rng: random.Rng) -> List<Row> {
 fn shape_of(nesting: Nesting) -> Shape {
   var shape = Shape.keyed_by(nesting.key.map(at => columns[at]))
   for index, at in nesting.fields { shape = shape.field("field{index}", column: columns[at]) }
-  for index, inner in nesting.lists { shape = shape.list("list{index}", shape_of(inner)) }
+  for index, inner in nesting.lists {
+    name = "child{index}"
+    shape = match inner.kind {
+      :list => shape.list(name, shape_of(inner))
+      :value_list =>
+        shape.value_list(name, columns[inner.fields[0]], inner.key.map(at => columns[at]))
+    }
+  }
+
   shape
 }
 
@@ -99,7 +121,7 @@ fn sort_key(nesting: Nesting, row: Row) -> List<Int> {
 
 test "a Folder refuses the rows that the model does, and folds the rest as it does" (seed: Int) {
   var rng = random.new(seed)
-  nesting = random_nesting(edit rng, 3)
+  nesting = each_random_nesting(edit rng)
   var folder = Folder.new(shape_of(nesting), columns), accepted = List<Row>()
   for row in random_rows(edit rng) {
     var verdict = Verdict.accepted
@@ -116,7 +138,7 @@ test "a Stream refuses a row that goes back, and otherwise gives what fold does"
   is_sorted: Bool,
 ) {
   var rng = random.new(seed)
-  nesting = random_nesting(edit rng, 3)
+  nesting = each_random_nesting(edit rng)
   var rows = random_rows(edit rng)
   if is_sorted { rows.sort_by(row => sort_key(nesting, row)) }
 
@@ -156,7 +178,7 @@ fn model_conflict(nesting: Nesting, rows: [(Int, Row)]) -> Conflict? {
     return Conflict {
       path: [],
       keys: [key],
-      field: "field{index}",
+      field: if nesting.kind is :value_list { Text(columns[at]) } else { "field{index}" },
       first_row,
       first_value: first[at],
       row: number,
@@ -166,7 +188,7 @@ fn model_conflict(nesting: Nesting, rows: [(Int, Row)]) -> Conflict? {
 
   for index, inner in nesting.lists {
     var conflict = model_conflict(inner, group) else continue
-    conflict.path.insert(0, "list{index}")
+    conflict.path.insert(0, "child{index}")
     conflict.keys.insert(0, key)
     return conflict
   }
@@ -176,7 +198,7 @@ fn model_conflict(nesting: Nesting, rows: [(Int, Row)]) -> Conflict? {
 
 test "a conflict names the object, the field and the rows that the model does" (seed: Int) {
   var rng = random.new(seed)
-  nesting = random_nesting(edit rng, 3)
+  nesting = each_random_nesting(edit rng)
   var folder = Folder.new(shape_of(nesting), columns), accepted = List<(Int, Row)>()
   for index, row in random_rows(edit rng) {
     expected = model_conflict(nesting, accepted + [(index + 1, row)])
@@ -193,4 +215,50 @@ test "a conflict names the object, the field and the rows that the model does" (
     expect expected is none
     accepted.push((index + 1, row))
   }
+}
+
+fn model_json(nesting: Nesting, object: Object) -> Text {
+  var members = List<Text>()
+  for index, value in object.values { members.push("\"field{index}\":{value}") }
+  for index, inner in nesting.lists {
+    children = object.lists[index]
+    written = match inner.kind {
+      :list => "[{children.map(child => model_json(inner, child)).join(",")}]"
+      :value_list => "[{children.map(child => "{child.values[0]}").join(",")}]"
+    }
+
+    members.push("\"child{index}\":{written}")
+  }
+
+  "\{{members.join(",")}}"
+}
+
+fn expect_found_by_name(nesting: Nesting, objects: [Object], records: [Record]) {
+  expect records.size == objects.size
+  for at, record in records {
+    for index, inner in nesting.lists {
+      (name, children) = ("child{index}", objects[at].lists[index])
+      expect record.field(name) is none
+      expect (record.list(name) is not none) == (inner.kind is :list)
+      expect (record.value_list(name) is not none) == (inner.kind is :value_list)
+      if record.list(name) is some(found) { expect_found_by_name(inner, children, found) }
+      if record.value_list(name) is some(found) {
+        expect found == children.map(child => child.values[0])
+      }
+    }
+  }
+}
+
+test "a record's JSON, and what's read from it by name, are the model's" (seed: Int) {
+  var rng = random.new(seed)
+  nesting = each_random_nesting(edit rng)
+  var accepted = List<Row>()
+  for row in random_rows(edit rng) {
+    if verdict_on(nesting, accepted, row) is :accepted { accepted.push(row) }
+  }
+
+  objects = try model(nesting, accepted)
+  records = rowfold.fold(shape_of(nesting), columns, accepted)
+  expect records.map(record => record.json()) == objects.map(object => model_json(nesting, object))
+  expect_found_by_name(nesting, objects, records)
 }
