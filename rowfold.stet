@@ -20,6 +20,7 @@ pub type ShapeError = shapes.ShapeError
 pub type Record = record.Record
 pub type RowError = row_error.RowError
 pub type Conflict = row_error.Conflict
+pub type ChildConflict = row_error.ChildConflict
 pub type Folder = folder.Folder
 pub type Stream = stream.Stream
 

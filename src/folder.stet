@@ -9,9 +9,11 @@ part conflict_spec, folder_spec, history_spec, nesting_spec
 must only panic explicitly
 
 import ./record { Record }
-import ./row_error { Conflict, RowError }
+import ./row_error { ChildConflict, Conflict, RowError }
 import ./rules { Row, all_null, cells, first_keys, is_filled_from, is_fold, keys_of, rows_with }
-import ./shape { Level, Shape, ShapeError, are_within, is_layout, is_top_down, is_tree, levels_of }
+import ./shape {
+  Level, Parent, Shape, ShapeError, are_within, is_layout, is_top_down, is_tree, levels_of,
+}
 import ./value { Value }
 
 // `parent` is a position in the table of the level above, and is 0 at the top level.
@@ -22,11 +24,16 @@ type Object { first_row: Int, values: List<Value> }
 // A Map keeps its entries in the order they were added, which is the order of first appearance.
 type Table = Map<Identity, Object>
 
+// For a level that's a single child, this has an item for each object of the level above: where its
+// child is in this level's table, or none if that's absent. For any other level it's empty.
+type Singles = List<Size?>
+
 // Takes rows one at a time, in any order, and keeps one copy of each object.
 pub unique type Folder {
   width: Size,
   levels: List<Level>,
   tables: List<Table>,
+  singles: List<Singles>,
   pub readonly row_count: Int = 0,
   // What the Folder was given, which only claims can read. `rows` has those that it accepted.
   pub readonly shape: ProofOnly<Shape>,
@@ -36,6 +43,7 @@ pub unique type Folder {
   claim @levels.size > 0 and @tables.size == @levels.size and is_tree(@levels)
   claim is_layout(@levels, @columns) and @levels[0].shape == @shape and @width == @columns.size
   claim stores(@levels, @tables, @rows)
+  claim @singles.size == @levels.size
   claim has_no_orphans(@levels, @tables)
   claim every identity, _ in @tables[0] { identity.parent == 0 }
 
@@ -55,6 +63,7 @@ pub fn Folder.new(shape: Shape, columns: [Str]) -> Folder fails ShapeError {
     width: columns.size,
     levels,
     tables,
+    singles: List.filled(levels.size, Singles()),
     shape: proof_only(shape),
     columns: proof_only(columns),
   }
@@ -105,7 +114,7 @@ internal fn Folder.merge(edit self, row: [Value]) fails RowError {
   }
 
   claim @rows == if succeeds { old @rows + [row] } else { old @rows }
-  claim if fails { fails :conflict(_) }
+  claim if fails error { error is :conflict(_) | :different_child(_) }
   claim if fails error { rules.is_reason(error, @shape, @columns, row, @row_count) }
 
   proof conflict_is_with_a_row(@levels, @tables, @columns, @rows, row)
@@ -114,6 +123,14 @@ internal fn Folder.merge(edit self, row: [Value]) fails RowError {
   // Every level is checked before any is changed.
   for index, level in @levels {
     invariant every done in 0..index { not disagrees(@levels, @tables, row, done) }
+
+    if level.kind.is_single
+        and level.parent is some(above)
+        and places[above.level] is some(parent)
+        and parent < @singles[index].size
+        and @singles[index][parent] != places[index] {
+      fail :different_child(@child_conflict(row, index, above, parent))
+    }
 
     place = places[index] else continue
     if place == @tables[index].size { continue }
@@ -125,6 +142,7 @@ internal fn Folder.merge(edit self, row: [Value]) fails RowError {
   }
 
   add_new_objects(@levels, edit @tables, row, @row_count, places)
+  add_new_singles(@levels, edit @singles, places)
   proof merging_stores(@levels, old @tables, @tables, @rows, row)
   @rows = proof_only(@rows + [row])
 }
@@ -181,6 +199,19 @@ fn add_new_objects(
   }
 }
 
+// An object's first row settles which single children it has.
+fn add_new_singles(levels: [Level], edit singles: List<Singles>, places: [Size?]) {
+  proved require singles.size == levels.size, places.size == levels.size, is_top_down(levels)
+
+  for index, level in levels {
+    if level.kind.is_single
+        and level.parent is some(above)
+        and places[above.level] == singles[index].size {
+      singles[index].push(places[index])
+    }
+  }
+}
+
 // Returns none if the row has no object at this level.
 fn identity_in(row: [Value], level: Level, places: [Size?]) -> Identity? {
   proved require level.is_within(row.size)
@@ -230,26 +261,60 @@ fn Folder.conflict(self, row: [Value], index: Size, place: Size, field: Size) ->
 
   proof has_every_field(@levels, @tables, @rows, index, place)
   object = @tables[index].value_at(place)
-  var path = List<Text>(), keys = List<List<Value>>(), at = index
-  keys.push(pick(row, @levels[at].key_columns))
-  while @levels[at].parent is some(above) {
-    invariant at < @levels.size
-    decreases at
-
-    at = above.level
-    path.push(@levels[at].names.lists[above.list].name)
-    keys.push(pick(row, @levels[at].key_columns))
-  }
-
+  (path, keys) = way_to(@levels, row, index)
   Conflict {
-    path: path.reversed(),
-    keys: keys.reversed(),
+    path,
+    keys: keys + [pick(row, @levels[index].key_columns)],
     field: @levels[index].names.fields[field],
     first_row: object.first_row,
     first_value: object.values[field],
     row: @row_count,
     value: row[@levels[index].field_columns[field]],
   }
+}
+
+// Describes how the latest row differs from the object at `parent` about the single child that
+// level `index` is.
+fn Folder.child_conflict(
+  self,
+  row: [Value],
+  index: Size,
+  above: Parent,
+  parent: Size,
+) -> ChildConflict {
+  key_columns = @levels[index].key_columns
+  (path, keys) = way_to(@levels, row, index)
+  ChildConflict {
+    path,
+    keys,
+    first_row: @tables[above.level].value_at(parent).first_row,
+    first_key: if @singles[index][parent] is some(place) {
+      @tables[index].key_at(place).key
+    } else {
+      List.filled(key_columns.size, Value.null)
+    },
+    row: @row_count,
+    key: pick(row, key_columns),
+  }
+}
+
+// Returns the names that lead to a level, and the keys that the row gives the levels above it.
+fn way_to(levels: [Level], row: [Value], index: Size) -> (List<Text>, List<List<Value>>) {
+  proved require is_tree(levels), index < levels.size
+  proved require every level in levels { level.is_within(row.size) }
+  claim terminates
+
+  var path = List<Text>(), keys = List<List<Value>>(), at = index
+  while levels[at].parent is some(above) {
+    invariant at < levels.size
+    decreases at
+
+    at = above.level
+    path.push(levels[at].names.lists[above.list].name)
+    keys.push(pick(row, levels[at].key_columns))
+  }
+
+  (path.reversed(), keys.reversed())
 }
 
 internal fn Folder.parent_key(self, row: [Value]) -> List<Value> {
@@ -315,6 +380,7 @@ internal fn Folder.take_records(edit self) -> List<Record> {
   proof nesting_is_done(@levels, old @tables, 0, records[0])
   proof nesting_is_fold(@levels, old @tables, @columns, @rows, records[0])
   proof stores_nothing(@levels, @tables)
+  for edit singles in @singles { singles.clear() }
   @rows = proof_only([])
   replace(edit records[0], [])
 }

@@ -7,8 +7,8 @@ import ./shape { Label, Names }
 import ./value { Value }
 
 // An object, with its fields and its lists of children. `values` and `lists` are in the order that
-// the shape named them. `lists` has children of every kind: in a list of values, each value is the
-// only field of a record.
+// the shape named them. `lists` has children of every kind: a single child is a list of one record
+// or none, and in a list of values, each value is the only field of a record.
 pub type Record {
   internal readonly names: Frozen<Names>,
   pub readonly key: List<Value>,
@@ -59,6 +59,20 @@ pub fn Record.list(self, name: Str) -> [Record]? {
   @lists[try @names.lists.find_where(list => list.name == name and list.kind is :objects)][..]
 }
 
+// Returns a single child. That's `some(none)` if it's absent, and none if the shape has no such
+// child.
+pub fn Record.child(self, name: Str) -> read Record?? {
+  from self
+  claim (result is none) == not @names.lists.any(list => list.name == name and list.kind.is_single)
+  claim if result is some(child) {
+    any at, list in @names.lists { list.name == name and child == @lists[at].first() }
+  }
+
+  some(
+    @lists[try @names.lists.find_where(list => list.name == name and list.kind.is_single)].first()
+  )
+}
+
 // Returns a list of plain values, which may be empty, or none if the shape has no such list.
 pub fn Record.value_list(self, name: Str) -> List<Value>? {
   claim (result is none) == not @names.lists.any(list => list.name == name and list.kind is :values)
@@ -79,7 +93,7 @@ fn Record.only_value(self) -> read Value {
   @values[0]
 }
 
-// Returns a JSON object of the fields and then the lists. To get a type of your own, pass it to
+// Returns a JSON object of the fields and then the children. To get a type of your own, pass it to
 // `json.decode`.
 pub fn Record.json(self) -> Text {
   var out = ""
@@ -97,6 +111,11 @@ pub fn Record.write_json(self, edit out: Text) {
   for index, children in @lists {
     Label { name, kind } = @names.lists[index]
     begin_member(name, @values.size + index, edit out)
+    if kind.is_single {
+      if children.first() is some(child) { child.write_json(edit out) } else { out.add("null") }
+      continue
+    }
+
     out.push('[')
     for position, child in children {
       if position > 0 { out.push(',') }

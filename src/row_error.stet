@@ -7,10 +7,11 @@ pub type RowError =
   | wrong_width(row: Int, expected: Size, found: Size)
   | null_parent_key(row: Int)
   | conflict(Conflict)
+  | different_child(ChildConflict)
   | out_of_order(row: Int, key: List<Value>, previous: List<Value>)
 
-// Two rows give different values for one field of the same object. `path` names the lists that lead
-// to the object, and `keys` has the top-level parent's key and then one for each of those lists.
+// Two rows give different values for one field of the same object. `path` names the children that
+// lead to the object, and `keys` has the top-level parent's key and then one for each of those.
 pub data Conflict {
   path: List<Text>,
   keys: List<List<Value>>,
@@ -21,6 +22,18 @@ pub data Conflict {
   value: Value,
 }
 
+// Two rows of one object give different keys to its single child. `path` names the children that
+// lead to that child, and `keys` has those of the objects above it, starting at the top level.
+// `first_row` is the object's first, and one of the child's two keys may be all null.
+pub data ChildConflict {
+  path: List<Text>,
+  keys: List<List<Value>>,
+  first_row: Int,
+  first_key: List<Value>,
+  row: Int,
+  key: List<Value>,
+}
+
 RowError is Shown {
   fn text(self) -> Text {
     match self {
@@ -28,6 +41,7 @@ RowError is Shown {
         "row {row} has {found.with_noun("value", "values")}, and should have {expected}"
       :null_parent_key(row) => "row {row} has no parent, since its key columns are all null"
       :conflict(conflict) => conflict.text()
+      :different_child(conflict) => conflict.text()
       :out_of_order(row, key, previous) =>
         "row {row} is out of order: parent {key} can't follow {previous}"
     }
@@ -37,12 +51,27 @@ RowError is Shown {
 // The two values are left out, since a field may hold what a log mustn't.
 Conflict is Shown {
   fn text(self) -> Text {
-    var object = "parent"
-    for depth, key in @keys {
-      if depth > 0 { object.add(", {@path[depth - 1]}") }
-      object.add(" {key}")
-    }
-
-    "rows {@first_row} and {@row} disagree about \"{@field}\" of {object}"
+    "rows {@first_row} and {@row} disagree about \"{@field}\" of {describe(@path, @keys)}"
   }
+}
+
+ChildConflict is Shown {
+  fn text(self) -> Text {
+    child = describe_child(@path, @keys)
+    "rows {@first_row} and {@row} give {child} different keys: {@first_key} and {@key}"
+  }
+}
+
+fn describe(path: [Text], keys: [List<Value>]) -> Text {
+  var object = "parent"
+  for depth, key in keys {
+    if depth > 0 { object.add(", {path[depth - 1]}") }
+    object.add(" {key}")
+  }
+
+  object
+}
+
+fn describe_child(path: [Text], keys: [List<Value>]) -> Text {
+  "\"{path[path.size - 1]}\" of {describe(path, keys)}"
 }

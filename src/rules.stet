@@ -3,7 +3,7 @@
 
 import ./record { Record }
 import ./row_error { RowError }
-import ./shape { Shape, has_no_repeats }
+import ./shape { ChildList, Shape, has_no_repeats }
 import ./value { Value }
 
 pub type Row = List<Value>
@@ -48,6 +48,9 @@ pub spec fn is_reason(
     :conflict(conflict) => conflict.row == number
       and is_well_formed(shape, columns, row)
       and conflict.value != conflict.first_value
+    :different_child(conflict) => conflict.row == number
+      and is_well_formed(shape, columns, row)
+      and conflict.key != conflict.first_key
     :out_of_order(_, _, _) => false
   }
 }
@@ -65,7 +68,20 @@ pub spec fn disagree(shape: Shape, columns: [Str], a: [Value], b: [Value]) -> Bo
   not all_null(a, shape.key_columns(columns))
     and cells(a, shape.key_columns(columns)) == cells(b, shape.key_columns(columns))
     and (cells(a, shape.field_columns(columns)) != cells(b, shape.field_columns(columns))
-      or any list in shape.lists { disagree(list.shape, columns, a, b) })
+      or any list in shape.lists {
+        name_two_children(list, columns, a, b) or disagree(list.shape, columns, a, b)
+      })
+}
+
+// Whether this is a single child, and two rows give it different keys.
+internal spec fn name_two_children(
+  list: ChildList,
+  columns: [Str],
+  a: [Value],
+  b: [Value],
+) -> Bool {
+  list.kind.is_single
+    and cells(a, list.shape.key_columns(columns)) != cells(b, list.shape.key_columns(columns))
 }
 
 // The keys that aren't all null, once each, in order of first appearance.

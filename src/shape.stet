@@ -11,8 +11,13 @@ pub type Shape { key: List<Text>, fields: List<Field>, internal readonly lists: 
 type Field { name: Text, column: Text }
 internal data ChildList { name: Text, kind: Kind, shape: Shape }
 
-// Children of every kind are folded as a list of objects. The kind says how that list is read.
-pub type Kind = objects | values
+// Children of every kind are folded as a list of objects. The kind says how many that list may
+// have, and how it's read.
+pub table Kind | is_single: Bool {
+  objects      | false
+  values       | false
+  optional     | true
+}
 
 // Starts a level whose objects are identified by these columns. A child's key only has to be unique
 // under its parent. Leave the parent's columns out of it, or it will never be all null.
@@ -39,6 +44,17 @@ pub fn Shape.list(take self, name: Str, take children: Shape) -> Shape {
 
   var shape = self
   shape.lists.push(ChildList { name, kind: :objects, shape: children })
+  shape
+}
+
+// Adds a single child, which is absent if its key columns are all null. All the rows of one object
+// have to give it the same key.
+pub fn Shape.child(take self, name: Str, take child: Shape) -> Shape {
+  claim result.key == old @key and result.fields == old @fields
+  claim result.lists == old @lists + [ChildList { name, kind: :optional, shape: old child }]
+
+  var shape = self
+  shape.lists.push(ChildList { name, kind: :optional, shape: child })
   shape
 }
 
@@ -71,7 +87,7 @@ pub fn Shape.value_list(
   shape
 }
 
-// Why a shape can't be used. A path is the names of the lists that lead to a level.
+// Why a shape can't be used. A path is the names of the children that lead to a level.
 pub type ShapeError =
   | unknown_column(Text)
   | ambiguous_column(Text)
@@ -103,6 +119,7 @@ pub data Parent { level: Size, list: Size }
 // A level of a shape, with each column's name replaced by its position in a row.
 pub data Level {
   parent: Parent?,
+  kind: Kind,
   key_columns: List<Size>,
   field_columns: List<Size>,
   names: Frozen<Names>,
@@ -114,19 +131,25 @@ pub fn levels_of(shape: Shape, columns: [Str]) -> List<Level> fails ShapeError {
   claim if succeeds { is_layout(result, columns) and result[0].shape == shape }
 
   var levels = List<Level>()
-  add_levels(edit levels, shape, none, [], columns)
+  add_levels(edit levels, shape, :objects, none, [], columns)
   levels
 }
 
-fn add_levels(edit levels: List<Level>, shape: Shape, parent: Parent?, path: [Text], columns: [Str])
-    fails ShapeError {
+fn add_levels(
+  edit levels: List<Level>,
+  shape: Shape,
+  kind: Kind,
+  parent: Parent?,
+  path: [Text],
+  columns: [Str],
+) fails ShapeError {
   spec start = old levels.size
 
   proved require is_partial_layout(levels, columns)
   proved require if parent is some(above) {
-    fills(levels, above, shape) and not has_level_under(levels, above.level, above.list)
+    fills(levels, above, shape, kind) and not has_level_under(levels, above.level, above.list)
   } else {
-    levels.is_empty()
+    levels.is_empty() and kind is :objects
   }
 
   claim succeeds == shape.fits(columns)
@@ -153,6 +176,7 @@ fn add_levels(edit levels: List<Level>, shape: Shape, parent: Parent?, path: [Te
   level = levels.size
   levels.push(Level {
     parent,
+    kind,
     key_columns: shape.key.map(column => position_of(column, columns)),
     field_columns: shape.fields.map(field => position_of(field.column, columns)),
     names: Frozen.of(names),
@@ -171,7 +195,14 @@ fn add_levels(edit levels: List<Level>, shape: Shape, parent: Parent?, path: [Te
         and (above.level > level or (above.level == level and above.list < list))
     }
 
-    add_levels(edit levels, child.shape, Parent { level, list }, path + [child.name], columns)
+    add_levels(
+      edit levels,
+      child.shape,
+      child.kind,
+      Parent { level, list },
+      path + [child.name],
+      columns,
+    )
   }
 }
 

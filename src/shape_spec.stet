@@ -52,7 +52,11 @@ spec fn is_partial_layout(levels: [Level], columns: [Str]) -> Bool {
       and level.is_within(columns.size)
       and level.names.fields == level.shape.field_names()
       and level.names.lists == level.shape.labels()
-      and (level.parent is not some(above) or fills(levels, above, level.shape))
+      and if level.parent is some(above) {
+        fills(levels, above, level.shape, level.kind)
+      } else {
+        level.kind is :objects
+      }
   }
 }
 
@@ -80,11 +84,12 @@ pub spec fn is_top_down(levels: [Level]) -> Bool {
   }
 }
 
-// Whether `shape` is the one that was given for this list.
-spec fn fills(levels: [Level], above: Parent, shape: Shape) -> Bool {
+// Whether `shape` and `kind` are those that were given for this list.
+spec fn fills(levels: [Level], above: Parent, shape: Shape, kind: Kind) -> Bool {
   levels.get(above.level) is some(level)
     and level.shape.lists.get(above.list) is some(list)
     and list.shape == shape
+    and list.kind == kind
 }
 
 pub spec fn Level.is_under(self, index: Int, list: Int) -> Bool {

@@ -2,18 +2,20 @@
 // then do the same for each list inside each group. Shapes and rows are generated.
 
 import random
-import rowfold { Conflict, Folder, Record, RowError, Shape, Stream, Value }
+import rowfold { ChildConflict, Conflict, Folder, Record, RowError, Shape, Stream, Value }
 
 // With so few values, rows often repeat a key, disagree, or have a null one.
 const cells: List<Value> = [:null, :int(0), :int(1), :text("1")]
 const columns: [Str] = ["a", "b", "c", "d", "e", "f"]
 
 type Row = List<Value>
-type Kind = list | value_list
+type Kind = list | value_list | child
 data Nesting { kind: Kind, key: List<Int>, fields: List<Int>, lists: List<Nesting> }
 data Object { key: List<Value>, values: List<Value>, lists: List<List<Object>> }
 
 fn cells_at(row: Row, positions: [Int]) -> List<Value> { positions.map(at => row[at]) }
+
+fn is_single(nesting: Nesting) -> Bool { nesting.kind is :child }
 
 // Returns none if two rows disagree about an object.
 fn model(nesting: Nesting, rows: [Row]) -> List<Object>? {
@@ -27,7 +29,15 @@ fn model(nesting: Nesting, rows: [Row]) -> List<Object>? {
     if group.any(row => cells_at(row, nesting.fields) != values) { return none }
 
     var lists = List<List<Object>>()
-    for inner in nesting.lists { lists.push(try model(inner, group)) }
+    for inner in nesting.lists {
+      if is_single(inner)
+          and group.any(row => cells_at(row, inner.key) != cells_at(first, inner.key)) {
+        return none
+      }
+
+      lists.push(try model(inner, group))
+    }
+
     objects.push(Object { key, values, lists })
   }
 
@@ -78,6 +88,7 @@ fn shape_of(nesting: Nesting) -> Shape {
     name = "child{index}"
     shape = match inner.kind {
       :list => shape.list(name, shape_of(inner))
+      :child => shape.child(name, shape_of(inner))
       :value_list =>
         shape.value_list(name, columns[inner.fields[0]], inner.key.map(at => columns[at]))
     }
@@ -104,7 +115,7 @@ fn verdict_on(nesting: Nesting, accepted: [Row], row: Row) -> Verdict {
 fn verdict_of(error: RowError) -> Verdict {
   match error {
     :null_parent_key(_) => :no_parent
-    :conflict(_) => :disagrees
+    :conflict(_) | :different_child(_) => :disagrees
     :out_of_order(_, _, _) => :out_of_order
     :wrong_width(_, _, _) => panic("every row has the right width")
   }
@@ -165,32 +176,48 @@ test "a Stream refuses a row that goes back, and otherwise gives what fold does"
   expect records == rowfold.fold(shape_of(nesting), columns, accepted)
 }
 
-// The conflict that the last of `rows` has with an earlier one. Each row comes with its number.
-fn model_conflict(nesting: Nesting, rows: [(Int, Row)]) -> Conflict? {
+// How the last of `rows` disagrees with an earlier one. Each row comes with its number. `path`
+// leads to this level, and `above` has the keys of the objects on the way.
+fn model_conflict(
+  nesting: Nesting,
+  rows: [(Int, Row)],
+  path: List<Text>,
+  above: List<Row>,
+) -> RowError? {
   (number, row) = rows[rows.size - 1]
   key = cells_at(row, nesting.key)
+  if is_single(nesting) and cells_at(rows[0].1, nesting.key) != key {
+    return :different_child(ChildConflict {
+      path,
+      keys: above,
+      first_row: rows[0].0,
+      first_key: cells_at(rows[0].1, nesting.key),
+      row: number,
+      key,
+    })
+  }
+
   if key.all(cell => cell is :null) { return none }
 
   group = rows.filter(((_, other)) => cells_at(other, nesting.key) == key)
   (first_row, first) = group[0]
   for index, at in nesting.fields {
     if first[at] == row[at] { continue }
-    return Conflict {
-      path: [],
-      keys: [key],
+    return :conflict(Conflict {
+      path,
+      keys: above + [key],
       field: if nesting.kind is :value_list { Text(columns[at]) } else { "field{index}" },
       first_row,
       first_value: first[at],
       row: number,
       value: row[at],
-    }
+    })
   }
 
   for index, inner in nesting.lists {
-    var conflict = model_conflict(inner, group) else continue
-    conflict.path.insert(0, "child{index}")
-    conflict.keys.insert(0, key)
-    return conflict
+    if model_conflict(inner, group, path + ["child{index}"], above + [key]) is some(error) {
+      return error
+    }
   }
 
   none
@@ -201,10 +228,10 @@ test "a conflict names the object, the field and the rows that the model does" (
   nesting = each_random_nesting(edit rng)
   var folder = Folder.new(shape_of(nesting), columns), accepted = List<(Int, Row)>()
   for index, row in random_rows(edit rng) {
-    expected = model_conflict(nesting, accepted + [(index + 1, row)])
+    expected = model_conflict(nesting, accepted + [(index + 1, row)], [], [])
     folder.push(row) catch error {
-      if error is :conflict(conflict) {
-        expect expected == conflict
+      if verdict_of(error) is :disagrees {
+        expect expected == error
       } else {
         expect expected is none
       }
@@ -224,6 +251,7 @@ fn model_json(nesting: Nesting, object: Object) -> Text {
     children = object.lists[index]
     written = match inner.kind {
       :list => "[{children.map(child => model_json(inner, child)).join(",")}]"
+      :child => if children is [child] { model_json(inner, child) } else { "null" }
       :value_list => "[{children.map(child => "{child.values[0]}").join(",")}]"
     }
 
@@ -241,6 +269,9 @@ fn expect_found_by_name(nesting: Nesting, objects: [Object], records: [Record]) 
       expect record.field(name) is none
       expect (record.list(name) is not none) == (inner.kind is :list)
       expect (record.value_list(name) is not none) == (inner.kind is :value_list)
+      expect (record.child(name) is not none) == is_single(inner)
+      if record.child(name) is some(none) { expect children.is_empty() }
+      if record.child(name) is some(some(found)) { expect_found_by_name(inner, children, [found]) }
       if record.list(name) is some(found) { expect_found_by_name(inner, children, found) }
       if record.value_list(name) is some(found) {
         expect found == children.map(child => child.values[0])
