@@ -87,7 +87,7 @@ pub fn Folder.push(edit self, row: [Value]) fails RowError {
   @merge(row)
 }
 
-// Counts a row, and refuses it unless it has the right width and a parent.
+// Counts a row, and refuses it unless it has the right width, a parent and each required child.
 internal fn Folder.admit(edit self, row: [Value]) fails RowError {
   claim succeeds == @admits(row)
   claim succeeds == rules.is_well_formed(@shape, @columns, row)
@@ -100,6 +100,31 @@ internal fn Folder.admit(edit self, row: [Value]) fails RowError {
   }
 
   if is_all_null(row, @levels[0].key_columns) { fail :null_parent_key(row: @row_count) }
+  for index, level in @levels {
+    if level.kind is :required
+        and is_all_null(row, level.key_columns)
+        and has_parent(@levels, row, index) {
+      (path, keys) = way_to(@levels, row, index)
+      fail :missing_child(row: @row_count, path, keys)
+    }
+  }
+}
+
+// Whether the row has an object at every level above this one.
+fn has_parent(levels: [Level], row: [Value], index: Size) -> Bool {
+  proved require is_top_down(levels), index < levels.size
+  proved require every level in levels { level.is_within(row.size) }
+
+  var at = index
+  while levels[at].parent is some(above) {
+    invariant at < levels.size
+    decreases at
+
+    at = above.level
+    if is_all_null(row, levels[at].key_columns) { return false }
+  }
+
+  true
 }
 
 // Adds the objects that are new in a row that has been admitted, unless it has a conflict.

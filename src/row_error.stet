@@ -6,6 +6,9 @@ import ./value { Value }
 pub type RowError =
   | wrong_width(row: Int, expected: Size, found: Size)
   | null_parent_key(row: Int)
+  // `path` names the children that lead to the required one, and `keys` has those of the objects
+  // above it, starting at the top level.
+  | missing_child(row: Int, path: List<Text>, keys: List<List<Value>>)
   | conflict(Conflict)
   | different_child(ChildConflict)
   | out_of_order(row: Int, key: List<Value>, previous: List<Value>)
@@ -40,6 +43,7 @@ RowError is Shown {
       :wrong_width(row, expected, found) =>
         "row {row} has {found.with_noun("value", "values")}, and should have {expected}"
       :null_parent_key(row) => "row {row} has no parent, since its key columns are all null"
+      :missing_child(row, path, keys) => "row {row} lacks the required {describe_child(path, keys)}"
       :conflict(conflict) => conflict.text()
       :different_child(conflict) => conflict.text()
       :out_of_order(row, key, previous) =>

@@ -45,6 +45,8 @@ pub spec fn is_reason(
       at == number and expected == columns.size and found == row.size and found != expected
     :null_parent_key(at) =>
       at == number and row.size == columns.size and all_null(row, shape.key_columns(columns))
+    :missing_child(at, _, _) =>
+      at == number and row.size == columns.size and lacks_child(shape, columns, row)
     :conflict(conflict) => conflict.row == number
       and is_well_formed(shape, columns, row)
       and conflict.value != conflict.first_value
@@ -56,7 +58,17 @@ pub spec fn is_reason(
 }
 
 pub spec fn is_well_formed(shape: Shape, columns: [Str], row: [Value]) -> Bool {
-  row.size == columns.size and not all_null(row, shape.key_columns(columns))
+  row.size == columns.size
+    and not all_null(row, shape.key_columns(columns))
+    and not lacks_child(shape, columns, row)
+}
+
+// Whether a row has this object, but lacks a required child of it or of an object below it.
+pub spec fn lacks_child(shape: Shape, columns: [Str], row: [Value]) -> Bool {
+  not all_null(row, shape.key_columns(columns)) and any list in shape.lists {
+    (list.kind is :required and all_null(row, list.shape.key_columns(columns)))
+      or lacks_child(list.shape, columns, row)
+  }
 }
 
 pub spec fn contradicts(shape: Shape, columns: [Str], earlier: [Row], row: [Value]) -> Bool {

@@ -17,6 +17,7 @@ pub table Kind | is_single: Bool {
   objects      | false
   values       | false
   optional     | true
+  required     | true
 }
 
 // Starts a level whose objects are identified by these columns. A child's key only has to be unique
@@ -55,6 +56,17 @@ pub fn Shape.child(take self, name: Str, take child: Shape) -> Shape {
 
   var shape = self
   shape.lists.push(ChildList { name, kind: :optional, shape: child })
+  shape
+}
+
+// Adds a single child that can't be absent. A row is refused if it has the object and not the
+// child.
+pub fn Shape.required_child(take self, name: Str, take child: Shape) -> Shape {
+  claim result.key == old @key and result.fields == old @fields
+  claim result.lists == old @lists + [ChildList { name, kind: :required, shape: old child }]
+
+  var shape = self
+  shape.lists.push(ChildList { name, kind: :required, shape: child })
   shape
 }
 

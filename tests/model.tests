@@ -9,13 +9,13 @@ const cells: List<Value> = [:null, :int(0), :int(1), :text("1")]
 const columns: [Str] = ["a", "b", "c", "d", "e", "f"]
 
 type Row = List<Value>
-type Kind = list | value_list | child
+type Kind = list | value_list | child | required_child
 data Nesting { kind: Kind, key: List<Int>, fields: List<Int>, lists: List<Nesting> }
 data Object { key: List<Value>, values: List<Value>, lists: List<List<Object>> }
 
 fn cells_at(row: Row, positions: [Int]) -> List<Value> { positions.map(at => row[at]) }
 
-fn is_single(nesting: Nesting) -> Bool { nesting.kind is :child }
+fn is_single(nesting: Nesting) -> Bool { nesting.kind is :child | :required_child }
 
 // Returns none if two rows disagree about an object.
 fn model(nesting: Nesting, rows: [Row]) -> List<Object>? {
@@ -89,6 +89,7 @@ fn shape_of(nesting: Nesting) -> Shape {
     shape = match inner.kind {
       :list => shape.list(name, shape_of(inner))
       :child => shape.child(name, shape_of(inner))
+      :required_child => shape.required_child(name, shape_of(inner))
       :value_list =>
         shape.value_list(name, columns[inner.fields[0]], inner.key.map(at => columns[at]))
     }
@@ -105,16 +106,39 @@ fn objects_of(records: [Record]) -> List<Object> {
   })
 }
 
-type Verdict = accepted | no_parent | disagrees | out_of_order
+// The path and the keys that lead to the first required child that a row lacks.
+fn model_missing(nesting: Nesting, row: Row, path: List<Text>, above: List<Row>) -> Verdict? {
+  key = cells_at(row, nesting.key)
+  if key.all(cell => cell is :null) {
+    return if nesting.kind is :required_child { :lacks(path, above) } else { none }
+  }
+
+  for index, inner in nesting.lists {
+    if model_missing(inner, row, path + ["child{index}"], above + [key]) is some(verdict) {
+      return verdict
+    }
+  }
+
+  none
+}
+
+type Verdict =
+  | accepted
+  | no_parent
+  | lacks(path: List<Text>, keys: List<Row>)
+  | disagrees
+  | out_of_order
 
 fn verdict_on(nesting: Nesting, accepted: [Row], row: Row) -> Verdict {
   if cells_at(row, nesting.key).all(cell => cell is :null) { return :no_parent }
+  if model_missing(nesting, row, [], []) is some(verdict) { return verdict }
   if model(nesting, accepted + [row]) is none { :disagrees } else { :accepted }
 }
 
 fn verdict_of(error: RowError) -> Verdict {
   match error {
     :null_parent_key(_) => :no_parent
+    :missing_child(_, path, keys) => :lacks(path, keys)
     :conflict(_) | :different_child(_) => :disagrees
     :out_of_order(_, _, _) => :out_of_order
     :wrong_width(_, _, _) => panic("every row has the right width")
@@ -159,7 +183,7 @@ test "a Stream refuses a row that goes back, and otherwise gives what fold does"
   for row in rows {
     var expected = verdict_on(nesting, accepted, row), verdict = Verdict.accepted
     goes_back = accepted.any(earlier => sort_key(nesting, row) < sort_key(nesting, earlier))
-    if goes_back and expected is not :no_parent { expected = :out_of_order }
+    if goes_back and expected is :accepted | :disagrees { expected = :out_of_order }
 
     finished = stream.push(row) catch error {
       verdict = verdict_of(error)
@@ -228,7 +252,13 @@ test "a conflict names the object, the field and the rows that the model does" (
   nesting = each_random_nesting(edit rng)
   var folder = Folder.new(shape_of(nesting), columns), accepted = List<(Int, Row)>()
   for index, row in random_rows(edit rng) {
-    expected = model_conflict(nesting, accepted + [(index + 1, row)], [], [])
+    // A missing child is reported ahead of any disagreement.
+    expected = if model_missing(nesting, row, [], []) is none {
+      model_conflict(nesting, accepted + [(index + 1, row)], [], [])
+    } else {
+      none
+    }
+
     folder.push(row) catch error {
       if verdict_of(error) is :disagrees {
         expect expected == error
@@ -251,7 +281,11 @@ fn model_json(nesting: Nesting, object: Object) -> Text {
     children = object.lists[index]
     written = match inner.kind {
       :list => "[{children.map(child => model_json(inner, child)).join(",")}]"
-      :child => if children is [child] { model_json(inner, child) } else { "null" }
+      :child | :required_child => if children is [child] {
+        model_json(inner, child)
+      } else {
+        "null"
+      }
       :value_list => "[{children.map(child => "{child.values[0]}").join(",")}]"
     }
 
