@@ -34,6 +34,7 @@ pub unique type Folder {
   levels: List<Level>,
   tables: List<Table>,
   singles: List<Singles>,
+  has_singles: Bool,  // A shape that has none skips two passes over the levels for each row.
   pub readonly row_count: Int = 0,
   // What the Folder was given, which only claims can read. `rows` has those that it accepted.
   pub readonly shape: ProofOnly<Shape>,
@@ -44,6 +45,7 @@ pub unique type Folder {
   claim is_layout(@levels, @columns) and @levels[0].shape == @shape and @width == @columns.size
   claim stores(@levels, @tables, @rows)
   claim @singles.size == @levels.size
+  claim @has_singles == any level in @levels { level.kind.is_single }
   claim has_no_orphans(@levels, @tables)
   claim every identity, _ in @tables[0] { identity.parent == 0 }
 
@@ -59,11 +61,14 @@ pub fn Folder.new(shape: Shape, columns: [Str]) -> Folder fails ShapeError {
 
   levels = levels_of(shape, columns)
   tables = List.filled(levels.size, Table())
+  singles = List.filled(levels.size, Singles())
+  has_singles = levels.any(level => level.kind.is_single)
   Folder {
     width: columns.size,
     levels,
     tables,
-    singles: List.filled(levels.size, Singles()),
+    singles,
+    has_singles,
     shape: proof_only(shape),
     columns: proof_only(columns),
   }
@@ -100,6 +105,7 @@ internal fn Folder.admit(edit self, row: [Value]) fails RowError {
   }
 
   if is_all_null(row, @levels[0].key_columns) { fail :null_parent_key(row: @row_count) }
+  if not @has_singles { return }
   for index, level in @levels {
     if level.kind is :required
         and is_all_null(row, level.key_columns)
@@ -167,7 +173,7 @@ internal fn Folder.merge(edit self, row: [Value]) fails RowError {
   }
 
   add_new_objects(@levels, edit @tables, row, @row_count, places)
-  add_new_singles(@levels, edit @singles, places)
+  if @has_singles { add_new_singles(@levels, edit @singles, places) }
   proof merging_stores(@levels, old @tables, @tables, @rows, row)
   @rows = proof_only(@rows + [row])
 }
