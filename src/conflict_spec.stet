@@ -2,20 +2,35 @@
 
 part of folder
 
+spec fn has_any_conflict(
+  levels: [Level],
+  tables: [Table],
+  singles: [Singles],
+  row: [Value],
+) -> Bool {
+  has_conflict(levels, tables, row)
+    or any index in 0..levels.size { switches_child(levels, tables, singles, row, index) }
+}
+
 proof fn conflict_is_with_a_row(
   levels: [Level],
   tables: [Table],
+  singles: [Singles],
   columns: [Str],
   rows: [Row],
   row: Row,
 ) {
   require is_layout(levels, columns), stores(levels, tables, rows)
-  claim has_conflict(levels, tables, row) == rules.contradicts(levels[0].shape, columns, rows, row)
+  require remembers(levels, tables, singles, rows)
+  claim has_any_conflict(levels, tables, singles, row)
+    == rules.contradicts(levels[0].shape, columns, rows, row)
 
   prove every earlier in rows {
-    if rules.disagree(levels[0].shape, columns, earlier, row) { has_conflict(levels, tables, row) }
+    if rules.disagree(levels[0].shape, columns, earlier, row) {
+      has_any_conflict(levels, tables, singles, row)
+    }
   } by {
-    disagreement_is_found(levels, tables, columns, earlier, row, 0)
+    disagreement_is_found(levels, tables, singles, columns, rows, earlier, row, 0)
   }
 
   prove every index in 0..levels.size {
@@ -30,23 +45,49 @@ proof fn conflict_is_with_a_row(
       }
     }
   }
+
+  prove every index in 0..levels.size {
+    if switches_child(levels, tables, singles, row, index) {
+      rules.contradicts(levels[0].shape, columns, rows, row)
+    }
+  } by {
+    if levels[index].parent is some(above)
+        and find(levels, tables, row, above.level) is some(place) {
+      has_a_row(levels, tables, rows, above.level, place)
+      if rows.first_where(other => find(levels, tables, other, above.level) == place)
+          is some(earlier) {
+        switch_is_another_key(levels, tables, singles, rows, earlier, row, index)
+        prove rules.name_two_children(
+          levels[above.level].shape.lists[above.list],
+          columns,
+          earlier,
+          row,
+        )
+        disagreement_reaches_the_top(levels, tables, columns, earlier, row, above.level)
+      }
+    }
+  }
 }
 
 proof fn disagreement_is_found(
   levels: [Level],
   tables: [Table],
+  singles: [Singles],
   columns: [Str],
+  rows: [Row],
   earlier: Row,
   row: Row,
   index: Int,
 ) {
   require is_layout(levels, columns), tables.size == levels.size, 0 <= index < levels.size
-  require is_stored(levels, tables, earlier)
+  require is_stored(levels, tables, earlier),
+    rows.has(earlier),
+    remembers(levels, tables, singles, rows)
   require find_parent(levels, tables, earlier, index) is not none
   require find_parent(levels, tables, earlier, index) == find_parent(levels, tables, row, index)
   require rules.disagree(levels[index].shape, columns, earlier, row)
   decreases levels.size - index
-  claim has_conflict(levels, tables, row)
+  claim has_any_conflict(levels, tables, singles, row)
 
   prove is_present(levels, earlier, index) and is_present(levels, row, index)
 
@@ -55,10 +96,21 @@ proof fn disagreement_is_found(
       if level.parent is some(above)
           and above.level == index
           and rules.disagree(level.shape, columns, earlier, row) {
-        has_conflict(levels, tables, row)
+        has_any_conflict(levels, tables, singles, row)
       }
     } by {
-      disagreement_is_found(levels, tables, columns, earlier, row, below)
+      disagreement_is_found(levels, tables, singles, columns, rows, earlier, row, below)
+    }
+
+    prove every below, level in levels {
+      if level.parent is some(above)
+          and above.level == index
+          and level.kind.is_single
+          and cells(earlier, level.key_columns) != cells(row, level.key_columns) {
+        switches_child(levels, tables, singles, row, below)
+      }
+    } by {
+      switch_is_another_key(levels, tables, singles, rows, earlier, row, below)
     }
   }
 }
@@ -75,7 +127,11 @@ proof fn disagreement_reaches_the_top(
   require find(levels, tables, row, index) is not none
   require find(levels, tables, earlier, index) == find(levels, tables, row, index)
   require cells(earlier, levels[index].field_columns) != cells(row, levels[index].field_columns)
-    or any list in levels[index].shape.lists { rules.disagree(list.shape, columns, earlier, row) }
+    or any list in levels[index].shape.lists {
+      rules.name_two_children(list, columns, earlier, row)
+        or rules.disagree(list.shape, columns, earlier, row)
+    }
+
   decreases index
   claim rules.disagree(levels[0].shape, columns, earlier, row)
 

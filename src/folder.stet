@@ -3,7 +3,7 @@
 // Each level of the shape has one flat table of its objects, so a row costs one lookup for each
 // level however many children there are. The tables are only nested into records at the end.
 
-part conflict_spec, folder_spec, history_spec, nesting_spec
+part conflict_spec, folder_spec, history_spec, nesting_spec, single_spec
 
 // The claims say nothing about a call that panics, so each index has to be proved too.
 must only panic explicitly
@@ -44,8 +44,9 @@ pub unique type Folder {
   claim @levels.size > 0 and @tables.size == @levels.size and is_tree(@levels)
   claim is_layout(@levels, @columns) and @levels[0].shape == @shape and @width == @columns.size
   claim stores(@levels, @tables, @rows)
-  claim @singles.size == @levels.size
+  claim @singles.size == @levels.size and remembers(@levels, @tables, @singles, @rows)
   claim @has_singles == any level in @levels { level.kind.is_single }
+  claim rules.are_consistent(@shape, @columns, @rows)
   claim has_no_orphans(@levels, @tables)
   claim every identity, _ in @tables[0] { identity.parent == 0 }
 
@@ -62,6 +63,7 @@ pub fn Folder.new(shape: Shape, columns: [Str]) -> Folder fails ShapeError {
   levels = levels_of(shape, columns)
   tables = List.filled(levels.size, Table())
   singles = List.filled(levels.size, Singles())
+  proof remembers_nothing(levels, tables, singles)
   has_singles = levels.any(level => level.kind.is_single)
   Folder {
     width: columns.size,
@@ -79,11 +81,12 @@ pub fn Folder.push(edit self, row: [Value]) fails RowError {
   claim fails == (not (old self).admits(row) or (old self).conflicts_with(row))
   claim succeeds == rules.may_follow(@shape, @columns, old @rows, row)
   claim if fails {
-    identical(@tables, old @tables)
+    @has_same_objects(old self)
   } else {
     is_merged(@levels, old @tables, @tables, row)
   }
 
+  claim if (old @rows).has(row) { @has_same_objects(old self) }
   claim @rows == if succeeds { old @rows + [row] } else { old @rows }
   claim @row_count == old @row_count + 1
   claim if fails error { rules.is_reason(error, @shape, @columns, row, @row_count) }
@@ -105,8 +108,11 @@ internal fn Folder.admit(edit self, row: [Value]) fails RowError {
   }
 
   if is_all_null(row, @levels[0].key_columns) { fail :null_parent_key(row: @row_count) }
+  proof lack_is_at_a_level(@levels, @columns, row)
   if not @has_singles { return }
   for index, level in @levels {
+    invariant every done in 0..index { not is_missing(@levels, row, done) }
+
     if level.kind is :required
         and is_all_null(row, level.key_columns)
         and has_parent(@levels, row, index) {
@@ -120,10 +126,12 @@ internal fn Folder.admit(edit self, row: [Value]) fails RowError {
 fn has_parent(levels: [Level], row: [Value], index: Size) -> Bool {
   proved require is_top_down(levels), index < levels.size
   proved require every level in levels { level.is_within(row.size) }
+  claim result == is_under_object(levels, row, index)
 
   var at = index
   while levels[at].parent is some(above) {
     invariant at < levels.size
+      and is_under_object(levels, row, at) == is_under_object(levels, row, index)
     decreases at
 
     at = above.level
@@ -139,30 +147,35 @@ internal fn Folder.merge(edit self, row: [Value]) fails RowError {
   claim fails == (old self).conflicts_with(row)
   claim fails == rules.contradicts(@shape, @columns, old @rows, row)
   claim if fails {
-    identical(@tables, old @tables)
+    @has_same_objects(old self)
   } else {
     is_merged(@levels, old @tables, @tables, row)
   }
 
+  claim if (old @rows).has(row) { @has_same_objects(old self) }
   claim @rows == if succeeds { old @rows + [row] } else { old @rows }
   claim if fails error { error is :conflict(_) | :different_child(_) }
   claim if fails error { rules.is_reason(error, @shape, @columns, row, @row_count) }
 
-  proof conflict_is_with_a_row(@levels, @tables, @columns, @rows, row)
+  proof conflict_is_with_a_row(@levels, @tables, @singles, @columns, @rows, row)
   places = locate(@levels, @tables, row)
 
   // Every level is checked before any is changed.
   for index, level in @levels {
     invariant every done in 0..index { not disagrees(@levels, @tables, row, done) }
+    invariant every done in 0..index { not switches_child(@levels, @tables, @singles, row, done) }
 
     if level.kind.is_single
         and level.parent is some(above)
         and places[above.level] is some(parent)
         and parent < @singles[index].size
         and @singles[index][parent] != places[index] {
+      proof has_a_single_for_each(@levels, @tables, @singles, @rows, index)
       fail :different_child(@child_conflict(row, index, above, parent))
     }
 
+    proof has_a_single_for_each(@levels, @tables, @singles, @rows, index)
+    prove not switches_child(@levels, @tables, @singles, row, index)
     place = places[index] else continue
     if place == @tables[index].size { continue }
     proof has_every_field(@levels, @tables, @rows, index, place)
@@ -175,6 +188,8 @@ internal fn Folder.merge(edit self, row: [Value]) fails RowError {
   add_new_objects(@levels, edit @tables, row, @row_count, places)
   if @has_singles { add_new_singles(@levels, edit @singles, places) }
   proof merging_stores(@levels, old @tables, @tables, @rows, row)
+  proof merging_remembers(@levels, old @tables, @tables, old @singles, @singles, @rows, row, places)
+  proof rules.stays_consistent(@shape, @columns, @rows, row)
   @rows = proof_only(@rows + [row])
 }
 
@@ -233,8 +248,19 @@ fn add_new_objects(
 // An object's first row settles which single children it has.
 fn add_new_singles(levels: [Level], edit singles: List<Singles>, places: [Size?]) {
   proved require singles.size == levels.size, places.size == levels.size, is_top_down(levels)
+  claim singles.size == levels.size
+  claim every index in 0..levels.size {
+    is_settled(levels[index], (old singles)[index], singles[index], places, index)
+  }
 
   for index, level in levels {
+    invariant singles.size == levels.size
+    invariant every done in 0..index {
+      is_settled(levels[done], (old singles)[done], singles[done], places, done)
+    }
+
+    invariant every left in index..levels.size { singles[left] == (old singles)[left] }
+
     if level.kind.is_single
         and level.parent is some(above)
         and places[above.level] == singles[index].size {
@@ -313,6 +339,12 @@ fn Folder.child_conflict(
   above: Parent,
   parent: Size,
 ) -> ChildConflict {
+  proved require row.size == @width, index < @levels.size, @levels[index].parent == above
+  proved require find(@levels, @tables, row, above.level) == parent
+  proved require switches_child(@levels, @tables, @singles, row, index)
+  claim result.row == @row_count and result.key != result.first_key
+
+  proof first_key_differs(@levels, @tables, @singles, @rows, row, index, parent)
   key_columns = @levels[index].key_columns
   (path, keys) = way_to(@levels, row, index)
   ChildConflict {
@@ -412,6 +444,7 @@ internal fn Folder.take_records(edit self) -> List<Record> {
   proof nesting_is_fold(@levels, old @tables, @columns, @rows, records[0])
   proof stores_nothing(@levels, @tables)
   for edit singles in @singles { singles.clear() }
+  proof remembers_nothing(@levels, @tables, @singles)
   @rows = proof_only([])
   replace(edit records[0], [])
 }

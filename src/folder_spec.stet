@@ -3,7 +3,9 @@
 part of folder
 
 internal spec fn Folder.admits(self, row: [Value]) -> Bool {
-  row.size == @width and not all_null(row, @levels[0].key_columns)
+  row.size == @width
+    and not all_null(row, @levels[0].key_columns)
+    and not rules.lacks_child(@shape, @columns, row)
 }
 
 internal spec fn Folder.key_in(self, row: [Value]) -> [Value] { cells(row, @levels[0].key_columns) }
@@ -13,11 +15,11 @@ internal spec fn Folder.parent_keys(self) -> [List<Value>] {
 }
 
 internal spec fn Folder.conflicts_with(self, row: [Value]) -> Bool {
-  has_conflict(@levels, @tables, row)
+  has_any_conflict(@levels, @tables, @singles, row)
 }
 
 internal spec fn Folder.has_same_objects(self, other: Folder) -> Bool {
-  identical(@tables, other.tables)
+  identical(@tables, other.tables) and identical(@singles, other.singles)
 }
 
 // Whether the row has an object at a level: neither its key nor any key above it is all null.

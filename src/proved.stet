@@ -22,6 +22,7 @@ pub fn push_once_and_twice(edit once: Folder, edit twice: Folder, row: [Value]) 
 
   once.push(row) catch _ { return }
   twice.push(row)
+  prove identical(once, twice)
   twice.push(row)
 }
 

@@ -96,6 +96,15 @@ internal spec fn name_two_children(
     and cells(a, list.shape.key_columns(columns)) != cells(b, list.shape.key_columns(columns))
 }
 
+// Whether no two of these rows disagree, whichever is taken first, and none lacks a required child.
+pub spec fn are_consistent(shape: Shape, columns: [Str], rows: [Row]) -> Bool {
+  opaque
+
+  every row in rows {
+    not lacks_child(shape, columns, row) and not contradicts(shape, columns, rows, row)
+  }
+}
+
 // The keys that aren't all null, once each, in order of first appearance.
 pub spec fn first_keys(rows: [Row], key_columns: [Int]) -> [List<Value>] {
   last = rows.last() else return []
@@ -199,5 +208,25 @@ pub proof fn fold_is_unique(shape: Shape, columns: [Str], rows: [Row], a: [Recor
         b[at].lists[list],
       )
     }
+  }
+}
+
+pub proof fn stays_consistent(shape: Shape, columns: [Str], rows: [Row], row: Row) {
+  require are_consistent(shape, columns, rows), may_follow(shape, columns, rows, row)
+  claim are_consistent(shape, columns, rows + [row])
+
+  disagreement_is_mutual(shape, columns, row, row)
+  prove every earlier in rows { not disagree(shape, columns, row, earlier) } by {
+    disagreement_is_mutual(shape, columns, row, earlier)
+  }
+}
+
+proof fn disagreement_is_mutual(shape: Shape, columns: [Str], a: Row, b: Row) {
+  claim if disagree(shape, columns, a, b) { a != b and disagree(shape, columns, b, a) }
+
+  prove every list in shape.lists {
+    if disagree(list.shape, columns, a, b) { a != b and disagree(list.shape, columns, b, a) }
+  } by {
+    disagreement_is_mutual(list.shape, columns, a, b)
   }
 }
