@@ -32,6 +32,7 @@ pub fn fold(shape: Shape, columns: [Str], rows: [List<Value>]) -> List<Record>
     == (shape.fits(columns)
       and every at, row in rows { rules.may_follow(shape, columns, rows[..at], row) })
   claim if succeeds { rules.is_fold(shape, columns, rows, result) }
+  claim if succeeds { rules.have_single_children(shape, columns, rows, result) }
 
   var folding = Folder.new(shape, columns)
   for done, row in rows {

@@ -394,6 +394,7 @@ internal fn Folder.last_parent_key(self) -> [Value]? {
 // Returns the parents, in the order of their first rows.
 pub fn Folder.finish(take self) -> List<Record> {
   claim is_fold(old @shape, old @columns, old @rows, result)
+  claim rules.have_single_children(old @shape, old @columns, old @rows, result)
 
   var folder = self
   folder.take_records()
@@ -404,6 +405,7 @@ pub fn Folder.finish(take self) -> List<Record> {
 internal fn Folder.take_records(edit self) -> List<Record> {
   claim keys_of(result) == (old self).parent_keys()
   claim is_fold(@shape, @columns, old @rows, result)
+  claim rules.have_single_children(@shape, @columns, old @rows, result)
   claim @rows == [] and every table in @tables { table.size == 0 }
 
   var parents = List<List<Size>>(), records = List<List<Record>>()
@@ -442,6 +444,7 @@ internal fn Folder.take_records(edit self) -> List<Record> {
 
   proof nesting_is_done(@levels, old @tables, 0, records[0])
   proof nesting_is_fold(@levels, old @tables, @columns, @rows, records[0])
+  proof rules.fold_has_single_children(@shape, @columns, @rows, records[0])
   proof stores_nothing(@levels, @tables)
   for edit singles in @singles { singles.clear() }
   proof remembers_nothing(@levels, @tables, @singles)

@@ -5,7 +5,7 @@ import ./folder { Folder }
 import ./record { Record }
 import ./row_error { RowError }
 import ./rules { Row, cells, contradicts, is_fold, keys_of, may_follow }
-import ./shape { Shape, ShapeError, has_no_repeats }
+import ./shape as shapes { Shape, ShapeError, has_no_repeats }
 import ./stream { Stream, is_rising }
 import ./value { Value, is_sortable, key_sorts_before }
 
@@ -13,6 +13,44 @@ import ./value { Value, is_sortable, key_sorts_before }
 pub proof fn float_reads_back(number: F64) {
   claim Value.of_float(number) is :float(float)
     and if number.is_nan() { float.number().is_nan() } else { identical(float.number(), number) }
+}
+
+// A list of values has exactly one entry for each child's key, and that's the value in each of the
+// child's rows. `is_fold` holds of each list of records in a result, so this does at any depth.
+pub proof fn value_list_has_each_child_once(
+  shape: Shape,
+  columns: [Str],
+  rows: [Row],
+  records: [Record],
+  record: Record,
+  at: Int,
+) {
+  require shape.fits(columns), is_fold(shape, columns, rows, records), records.has(record)
+  require 0 <= at < shape.lists.size, shape.lists[at].kind is :values
+
+  spec list = shape.lists[at]
+  spec own_rows = rules.rows_with(rows, shape.key_columns(columns), record.key)
+  spec key_columns = list.shape.key_columns(columns)
+  spec keys = rules.first_keys(own_rows, key_columns)
+  claim has_no_repeats(keys)
+  claim every row in own_rows {
+    rules.all_null(row, key_columns) or keys.has(cells(row, key_columns))
+  }
+
+  claim if record.value_list(list.name) returns found {
+    found is some(values) and values.size == keys.size and every place, key in keys {
+      every row in rules.rows_with(own_rows, key_columns, key) {
+        cells(row, list.shape.field_columns(columns)) == [values[place]]
+      }
+    }
+  }
+
+  rules.first_keys_are_the_keys(own_rows, key_columns)
+  prove record.names.lists == shape.labels()
+    and is_fold(list.shape, columns, own_rows, record.lists[at])
+  prove record.names.lists[at].name == list.name and record.names.lists[at].kind is :values
+  shapes.names_one_list(shape, columns, at)
+  prove every other, label in record.names.lists { other == at or label.name != list.name }
 }
 
 // A join's repeats do no harm: an accepted row may come again, and the second time it adds nothing.

@@ -26,6 +26,41 @@ pub spec fn is_filled_from(shape: Shape, columns: [Str], rows: [Row], record: Re
     and every row in rows { record.values == cells(row, shape.field_columns(columns)) }
 }
 
+// Whether each record, at any depth, has all its required children, and each of its single children
+// is the one that every one of its rows names, or is absent in them all.
+pub spec fn have_single_children(
+  shape: Shape,
+  columns: [Str],
+  rows: [Row],
+  records: [Record],
+) -> Bool {
+  opaque
+
+  every record in records {
+    own_rows = rows_with(rows, shape.key_columns(columns), record.key)
+    every at, list in shape.lists {
+      record.lists.get(at) is some(children)
+        and has_single_child(list, columns, own_rows, children)
+        and have_single_children(list.shape, columns, own_rows, children)
+    }
+  }
+}
+
+spec fn has_single_child(list: ChildList, columns: [Str], rows: [Row], children: [Record]) -> Bool {
+  (list.kind is not :required or children.size == 1)
+    and (not list.kind.is_single or is_only_child(children, rows, list.shape.key_columns(columns)))
+}
+
+spec fn is_only_child(children: [Record], rows: [Row], key_columns: [Int]) -> Bool {
+  children.size <= 1 and every row in rows {
+    if children is [child] {
+      child.key == cells(row, key_columns)
+    } else {
+      all_null(row, key_columns)
+    }
+  }
+}
+
 // Whether a row may be added to those that were accepted before it.
 pub spec fn may_follow(shape: Shape, columns: [Str], earlier: [Row], row: [Value]) -> Bool {
   is_well_formed(shape, columns, row) and not contradicts(shape, columns, earlier, row)
@@ -229,4 +264,80 @@ proof fn disagreement_is_mutual(shape: Shape, columns: [Str], a: Row, b: Row) {
   } by {
     disagreement_is_mutual(list.shape, columns, a, b)
   }
+}
+
+pub proof fn fold_has_single_children(
+  shape: Shape,
+  columns: [Str],
+  rows: [Row],
+  records: [Record],
+) {
+  require is_fold(shape, columns, rows, records), are_consistent(shape, columns, rows)
+  claim have_single_children(shape, columns, rows, records)
+
+  prove every record in records {
+    every at, list in shape.lists {
+      has_single_child(
+        list,
+        columns,
+        rows_with(rows, shape.key_columns(columns), record.key),
+        record.lists[at],
+      )
+        and have_single_children(
+          list.shape,
+          columns,
+          rows_with(rows, shape.key_columns(columns), record.key),
+          record.lists[at],
+        )
+    }
+  } by {
+    own_rows = rows_with(rows, shape.key_columns(columns), record.key)
+    prove first_keys(rows, shape.key_columns(columns)).has(record.key)
+    own_rows_agree(shape, columns, rows, record.key, at)
+    prove is_fold(list.shape, columns, own_rows, record.lists[at])
+    fold_has_single_children(list.shape, columns, own_rows, record.lists[at])
+    if list.kind.is_single {
+      one_key_is_one_child(own_rows, list.shape.key_columns(columns), record.lists[at])
+    }
+  }
+}
+
+// What follows for one of an object's lists, from its rows' being consistent.
+proof fn own_rows_agree(shape: Shape, columns: [Str], rows: [Row], key: List<Value>, at: Int) {
+  require are_consistent(shape, columns, rows), 0 <= at < shape.lists.size
+  require first_keys(rows, shape.key_columns(columns)).has(key)
+
+  spec own_rows = rows_with(rows, shape.key_columns(columns), key)
+  spec list = shape.lists[at]
+  claim own_rows.size > 0 and are_consistent(list.shape, columns, own_rows)
+  claim every a in own_rows {
+    every b in own_rows { not name_two_children(list, columns, a, b) }
+  }
+
+  claim if list.kind is :required { not all_null(own_rows[0], list.shape.key_columns(columns)) }
+
+  first_keys_are_the_keys(rows, shape.key_columns(columns))
+  prove every row in own_rows {
+    rows.has(row) and not all_null(row, shape.key_columns(columns))
+  }
+
+  prove every row in own_rows { not lacks_child(shape, columns, row) }
+  prove every a in own_rows {
+    every b in own_rows { not disagree(shape, columns, a, b) }
+  }
+
+  prove every row in own_rows { not lacks_child(list.shape, columns, row) }
+  prove every a in own_rows {
+    every b in own_rows { not disagree(list.shape, columns, a, b) }
+  }
+}
+
+proof fn one_key_is_one_child(rows: [Row], key_columns: [Int], children: [Record]) {
+  require rows.size > 0, keys_of(children) == first_keys(rows, key_columns)
+  require every row in rows { cells(row, key_columns) == cells(rows[0], key_columns) }
+  claim is_only_child(children, rows, key_columns)
+
+  first_keys_are_the_keys(rows, key_columns)
+  prove every at in 0..children.size { keys_of(children)[at] == cells(rows[0], key_columns) }
+  prove if children.size > 1 { keys_of(children)[0] != keys_of(children)[1] }
 }

@@ -3,7 +3,7 @@
 import ./folder { Folder }
 import ./record { Record }
 import ./row_error { RowError }
-import ./rules { Row, contradicts, is_fold, keys_of }
+import ./rules { Row, contradicts, have_single_children, is_fold, keys_of }
 import ./shape { Shape, ShapeError, has_no_repeats }
 import ./value { Value, ascending }
 
@@ -111,6 +111,7 @@ pub fn Stream.push(edit self, row: [Value]) -> Record? fails RowError {
 
   claim if succeeds and result is some(parent) {
     is_fold(@folder.shape, @folder.columns, old @folder.rows, [parent])
+      and have_single_children(@folder.shape, @folder.columns, old @folder.rows, [parent])
   }
 
   claim @rows() == if succeeds { (old self).rows() + [row] } else { (old self).rows() }
@@ -156,6 +157,12 @@ pub fn Stream.finish(take self) -> Record? {
   }
 
   claim is_fold(old @folder.shape, old @folder.columns, old @folder.rows, listed(result))
+  claim have_single_children(
+    old @folder.shape,
+    old @folder.columns,
+    old @folder.rows,
+    listed(result),
+  )
 
   // Unless a key came twice, all the parents together are what all the rows fold into.
   claim if has_no_repeats(keys_of(old @returned + listed(result))) {
@@ -188,6 +195,7 @@ fn take_parent(edit folder: Folder) -> Record? {
   proved require folder.parent_keys().size <= 1
   claim keys_of(listed(result)) == (old folder).parent_keys()
   claim is_fold(folder.shape, folder.columns, old folder.rows, listed(result))
+  claim have_single_children(folder.shape, folder.columns, old folder.rows, listed(result))
   claim folder.rows == [] and folder.parent_keys() == []
 
   var records = folder.take_records()
