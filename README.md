@@ -45,18 +45,49 @@ at a time. The last one comes from `finish`, so don't leave that out.
 
 demo/main.stet does both, decodes the records into its own types, and carries on past bad rows.
 
+A child may also be a single object, or a plain value in a list.
+
+```stet
+  shape = Shape.keyed_by(["order"])
+    .required_child("shop", Shape.keyed_by(["shop"]).field("id", column: "shop"))
+    .child("customer", Shape.keyed_by(["customer"]).field("name"))
+    .value_list("paid", column: "cents", keyed_by: ["payment"])
+    .value_list("tags", column: "tag")
+
+  columns = ["order", "shop", "customer", "name", "payment", "cents", "tag"]
+  rows: List<List<Value>> = [
+    [:int(1), :int(3), :int(7), :text("Ann"), :int(70), :int(500), :text("gift")],
+    [:int(1), :int(3), :int(7), :text("Ann"), :int(71), :int(500), :text("gift")],
+    [:int(2), :int(3), :null, :null, :null, :null, :null],
+  ]
+
+  for order in rowfold.fold(shape, columns, rows) {
+    Console.print(order.json())
+    if order.child("customer") is some(none) { Console.print("That order has no customer.") }
+  }
+```
+```
+{"shop":{"id":3},"customer":{"name":"Ann"},"paid":[500,500],"tags":["gift"]}
+{"shop":{"id":3},"customer":null,"paid":[],"tags":[]}
+That order has no customer.
+```
+
 ## The calls
 
 | Call | What it does |
 |-|-|
 | `Shape.keyed_by(columns)` | Starts a level, whose objects those columns identify |
 | `shape.field(name, column: c)` | Adds a field. The column is `name` if you leave it out |
-| `shape.list(name, children)` | Adds a list of children, which may have lists of their own |
+| `shape.list(name, children)` | Adds a list of children, which may have children of their own |
+| `shape.child(name, child)` | Adds a single child, which may be absent, and may have children of its own |
+| `shape.required_child(name, child)` | The same, but a row that has the object must have the child |
+| `shape.value_list(name, column: c, keyed_by: columns)` | Adds a list of plain values, with one for each key. The column is `name`, and the key is that column, if you leave them out |
 | `fold(shape, columns, rows)` | Folds rows in any order, and fails at the first bad one |
 | `Folder.new(shape, columns)`, `push(row)`, `finish()` | The same, a row at a time |
 | `Stream.new(shape, columns, comes_before)`, `push(row)`, `finish()` | Folds sorted rows. `push` returns a parent when the next one begins |
-| `record.field(name)`, `record.list(name)` | A value or a list of records, or none if the shape has no such name |
-| `record.key`, `record.values`, `record.lists` | The same by position, in the shape's order |
+| `record.field(name)`, `record.list(name)`, `record.value_list(name)` | A value, a list of records or a list of values, or none if the shape has no such name of that kind |
+| `record.child(name)` | `some(some(child))`, or `some(none)` if it's absent, or none if the shape has no such single child |
+| `record.key`, `record.values`, `record.lists` | The same by position, in the shape's order. `lists` has children of every kind: a single child as one record or none, and each plain value as a record with one field |
 | `record.json()` | A JSON object, which `json.decode<YourType>` can read |
 
 A Value is `:null`, `:bool(b)`, `:int(n)`, `:text(t)`, `:bytes(b)`, `:time(moment)`,
@@ -67,6 +98,10 @@ A Value is `:null`, `:bool(b)`, `:int(n)`, `:text(t)`, `:bytes(b)`, `:time(momen
   unique under that parent. Key columns are in the JSON only if you add them as fields too.
 - A child whose key columns are all null creates nothing, and nor do its own children. So leave the
   parent's columns out of a child's key, or it will never be all null.
+- All the rows of one object must give its single child the same key, and one that's all null differs
+  from any other. Nothing is required under an absent object.
+- A list of values follows the rules of any list. So two payments of 500 are `[500,500]` if it's keyed
+  by payment and `[500]` if it isn't, and a null value is listed unless its key is all null.
 - Values are compared exactly: `1` isn't `"1"`, and the decimal `1.0` isn't `1.00`. Null is the same
   as null, and differs from any other value.
 - A Stream expects the top-level keys to be `ascending`: column by column, numbers and times by size,
@@ -90,7 +125,9 @@ or `:empty_key`. A RowError refuses one row, and gives its number, counting from
 
 | Case | When |
 |-|-|
-| `:conflict` | An earlier row gave the same object another value. It has the keys, the field, both row numbers and both values |
+| `:conflict` | An earlier row gave the same object another value. It has the keys, the field, both row numbers and both values. In a list of values, the field is the column's name |
+| `:different_child` | The object's first row gave its single child another key. It has the path to the child, the keys above it, both row numbers and both keys |
+| `:missing_child` | The row has an object, but an all-null key for its required child. It has the path to the child, and the keys above it |
 | `:out_of_order` | In a Stream, the parent's key is neither the current one nor strictly after it |
 | `:null_parent_key` | The top-level key is all null |
 | `:wrong_width` | The row doesn't have one value for each column |
@@ -104,16 +141,22 @@ These hold for any shape and any number of rows. src/rules.stet defines their te
 src/proved.stet has the claims about a whole stream.
 - **The records.** `fold` and `Folder.finish` return one record for each key, in order of first
   appearance, with the values that all of its rows have in the columns that the shape names. The
-  same goes for each list of children at any depth, from just its parent's rows. A key that's all
-  null creates nothing. `field` and `list` find what's in a record by name.
+  same goes for children of every kind at any depth, from just their parent's rows. A key that's all
+  null creates nothing. `field`, `list`, `child` and `value_list` find what's in a record by name.
+- **Single children.** In each record from `fold`, a Folder or a Stream, at any depth, a single child
+  is the one that all of its parent's accepted rows name, or is absent in them all. A required one is
+  never absent.
+- **Lists of values.** `value_list` gives exactly one entry for each key that isn't all null, in
+  order of first appearance, and it's the value in each accepted row that has that key.
 - **Refusals.** A shape is refused exactly when it doesn't fit the columns. A Folder refuses a row
-  exactly when its width is wrong, its top-level key is all null, or it disagrees with a row that
-  was accepted, and its error has that row's number and reason. `fold` fails exactly when a Folder
-  would refuse the shape or a row. A refused row leaves nothing in any record.
+  exactly when its width is wrong, its top-level key is all null, it lacks a required child, or it
+  disagrees with an accepted row about a field or a single child's key. Its error has the row's
+  number, and is for the first of those four that applies. `fold` fails exactly when a Folder would
+  refuse the shape or a row. A refused row leaves nothing in any record.
 - **A Stream, with any `comes_before`.** It holds at most one parent. It accepts a different one
-  exactly when the row is well formed and `comes_before` puts its key after the current one and not
-  also before it, and only then returns the current one. Each parent that `push` or `finish` returns
-  is what the rows accepted since it began fold into.
+  exactly when the row has the right width, a parent and its required children, and `comes_before`
+  puts its key after the current one and not also before it. Only then does it return the current
+  one. Each parent that `push` or `finish` returns is what the rows accepted since it began fold into.
 - **A Stream in your own order, like `<` or `<=`.** No parent comes in two pieces, even if you go on
   past errors. The order only has to be transitive: if it puts a before b, and b before c, then it
   puts a before c.
@@ -135,13 +178,14 @@ src/proved.stet has the claims about a whole stream.
 
 **Checked at run time,** by a panic: that `ascending` and `descending` get keys of one size, that
 a decimal can be compared with another number, the depth of a shape's nesting, the count of rows,
-and an index in a Conflict's message.
+that an entry in a list of values has one field, and the indexes in an error's message.
 
-**Only tested:** which object, field, values and earlier row a conflict names, which error a bad
-shape gets, that `fold` reports the first bad row, the errors' messages, reading a decimal, that
-decimals and mixed kinds of number sort by size, the order of the other kinds, and JSON. The tests
-compare both ways of folding with a plain model on generated shapes and rows, with SQLite's own
-nesting of a real join, and with the tables that long joins were made from.
+**Only tested:** which object, child, field, keys, values and earlier row an error names, which of
+the two errors a disagreement gets, which error a bad shape gets, that `fold` reports the first bad
+row, the errors' messages, reading a decimal, that decimals and mixed kinds of number sort by size,
+the order of the other kinds, and JSON. The tests compare both ways of folding with a plain model on
+generated shapes and rows. For lists of records, they also compare them with SQLite's own nesting of
+a real join, and with the tables that long joins were made from.
 
-A row costs one hash lookup for each level. test/large.stet folds joins of 1.2 million rows, in 0.2
-to 2 seconds each.
+A row costs one hash lookup for each level. test/large.stet and test/large_kinds.stet fold joins of
+1.2 million rows, in 0.2 to 2 seconds each.

@@ -67,7 +67,7 @@ pub spec fn may_follow(shape: Shape, columns: [Str], earlier: [Row], row: [Value
 }
 
 // Whether an error gives the row's number, and the first thing that's wrong with the row. It leaves
-// out which object and field a conflict names, and `:out_of_order` is for Stream.push to claim.
+// out which object, child or field it names, and `:out_of_order` is for Stream.push to claim.
 pub spec fn is_reason(
   error: RowError,
   shape: Shape,
