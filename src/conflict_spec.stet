@@ -57,12 +57,6 @@ proof fn conflict_is_with_a_row(
       if rows.first_where(other => find(levels, tables, other, above.level) == place)
           is some(earlier) {
         switch_is_another_key(levels, tables, singles, rows, earlier, row, index)
-        prove rules.name_two_children(
-          levels[above.level].shape.lists[above.list],
-          columns,
-          earlier,
-          row,
-        )
         disagreement_reaches_the_top(levels, tables, columns, earlier, row, above.level)
       }
     }

@@ -111,8 +111,6 @@ internal fn Folder.admit(edit self, row: [Value]) fails RowError {
   proof lack_is_at_a_level(@levels, @columns, row)
   if not @has_singles { return }
   for index, level in @levels {
-    invariant every done in 0..index { not is_missing(@levels, row, done) }
-
     if level.kind is :required
         and is_all_null(row, level.key_columns)
         and has_parent(@levels, row, index) {
@@ -254,13 +252,6 @@ fn add_new_singles(levels: [Level], edit singles: List<Singles>, places: [Size?]
   }
 
   for index, level in levels {
-    invariant singles.size == levels.size
-    invariant every done in 0..index {
-      is_settled(levels[done], (old singles)[done], singles[done], places, done)
-    }
-
-    invariant every left in index..levels.size { singles[left] == (old singles)[left] }
-
     if level.kind.is_single
         and level.parent is some(above)
         and places[above.level] == singles[index].size {
@@ -369,7 +360,6 @@ fn way_to(levels: [Level], row: [Value], index: Size) -> (List<Text>, List<List<
 
   var path = List<Text>(), keys = List<List<Value>>(), at = index
   while levels[at].parent is some(above) {
-    invariant at < levels.size
     decreases at
 
     at = above.level
@@ -430,7 +420,6 @@ internal fn Folder.take_records(edit self) -> List<Record> {
   }
 
   for index in reverse 1..@levels.size {
-    invariant records.size == @levels.size
     invariant every left in 0..index {
       are_nested_from(@levels, old @tables, left, records[left], index)
     }
@@ -442,7 +431,6 @@ internal fn Folder.take_records(edit self) -> List<Record> {
     proof adopting_nests(@levels, old @tables, index, before, records)
   }
 
-  proof nesting_is_done(@levels, old @tables, 0, records[0])
   proof nesting_is_fold(@levels, old @tables, @columns, @rows, records[0])
   proof rules.fold_has_single_children(@shape, @columns, @rows, records[0])
   proof stores_nothing(@levels, @tables)

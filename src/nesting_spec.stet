@@ -134,11 +134,6 @@ spec fn has_adopted(before: Record, after: Record, list: Int, children: [Record]
     }
 }
 
-proof fn nesting_is_done(levels: [Level], tables: [Table], index: Int, records: [Record]) {
-  require are_nested_from(levels, tables, index, records, index + 1)
-  claim are_nested(levels, tables, index, records)
-}
-
 proof fn adopting_nests(
   levels: [Level],
   tables: [Table],

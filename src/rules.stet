@@ -251,9 +251,6 @@ pub proof fn stays_consistent(shape: Shape, columns: [Str], rows: [Row], row: Ro
   claim are_consistent(shape, columns, rows + [row])
 
   disagreement_is_mutual(shape, columns, row, row)
-  prove every earlier in rows { not disagree(shape, columns, row, earlier) } by {
-    disagreement_is_mutual(shape, columns, row, earlier)
-  }
 }
 
 proof fn disagreement_is_mutual(shape: Shape, columns: [Str], a: Row, b: Row) {
@@ -292,9 +289,7 @@ pub proof fn fold_has_single_children(
     }
   } by {
     own_rows = rows_with(rows, shape.key_columns(columns), record.key)
-    prove first_keys(rows, shape.key_columns(columns)).has(record.key)
     own_rows_agree(shape, columns, rows, record.key, at)
-    prove is_fold(list.shape, columns, own_rows, record.lists[at])
     fold_has_single_children(list.shape, columns, own_rows, record.lists[at])
     if list.kind.is_single {
       one_key_is_one_child(own_rows, list.shape.key_columns(columns), record.lists[at])
@@ -321,12 +316,10 @@ proof fn own_rows_agree(shape: Shape, columns: [Str], rows: [Row], key: List<Val
     rows.has(row) and not all_null(row, shape.key_columns(columns))
   }
 
-  prove every row in own_rows { not lacks_child(shape, columns, row) }
   prove every a in own_rows {
     every b in own_rows { not disagree(shape, columns, a, b) }
   }
 
-  prove every row in own_rows { not lacks_child(list.shape, columns, row) }
   prove every a in own_rows {
     every b in own_rows { not disagree(list.shape, columns, a, b) }
   }
@@ -336,8 +329,4 @@ proof fn one_key_is_one_child(rows: [Row], key_columns: [Int], children: [Record
   require rows.size > 0, keys_of(children) == first_keys(rows, key_columns)
   require every row in rows { cells(row, key_columns) == cells(rows[0], key_columns) }
   claim is_only_child(children, rows, key_columns)
-
-  first_keys_are_the_keys(rows, key_columns)
-  prove every at in 0..children.size { keys_of(children)[at] == cells(rows[0], key_columns) }
-  prove if children.size > 1 { keys_of(children)[0] != keys_of(children)[1] }
 }

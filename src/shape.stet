@@ -195,11 +195,9 @@ fn add_levels(
     shape: proof_only(shape),
   })
 
-  prove every field in shape.fields { is_named_once(field.column, columns) }
   for list, child in shape.lists {
     invariant is_partial_layout(levels, columns) and levels.size > level
     invariant levels[level].parent == parent and levels[level].shape == shape
-    invariant every done in 0..list { shape.lists[done].shape.fits(columns) }
     invariant every done in 0..list { has_level_under(levels, level, done) }
     invariant every below in level + 1..levels.size {
       has_its_lists(levels, below)

@@ -116,7 +116,4 @@ spec fn is_branch(levels: [Level], start: Int) -> Bool {
 pub proof fn names_one_list(shape: Shape, columns: [Str], at: Int) {
   require shape.fits(columns), 0 <= at < shape.lists.size
   claim every other, list in shape.lists { other == at or list.name != shape.lists[at].name }
-
-  names = shape.field_names() + shape.list_names()
-  prove every other, list in shape.lists { names[shape.fields.size + other] == list.name }
 }

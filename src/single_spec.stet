@@ -25,7 +25,6 @@ proof fn lack_is_at_a_level(levels: [Level], columns: [Str], row: Row) {
     if is_missing(levels, row, index) { rules.lacks_child(levels[0].shape, columns, row) }
   } by {
     if levels[index].parent is some(above) {
-      prove rules.lacks_child(levels[above.level].shape, columns, row)
       lack_reaches_the_top(levels, columns, row, above.level)
     }
   }
@@ -36,16 +35,6 @@ proof fn lack_is_found(levels: [Level], columns: [Str], row: Row, index: Int) {
   require rules.lacks_child(levels[index].shape, columns, row)
   decreases levels.size - index
   claim any at in 0..levels.size { is_missing(levels, row, at) }
-
-  prove is_present(levels, row, index)
-  prove every below, level in levels {
-    if level.parent is some(above)
-        and above.level == index
-        and level.kind is :required
-        and all_null(row, level.key_columns) {
-      is_missing(levels, row, below)
-    }
-  }
 
   prove every below, level in levels {
     if level.parent is some(above)
@@ -161,15 +150,6 @@ proof fn switch_is_another_key(
   require find_parent(levels, tables, earlier, index) == find_parent(levels, tables, row, index)
   claim switches_child(levels, tables, singles, row, index)
     == (cells(earlier, levels[index].key_columns) != cells(row, levels[index].key_columns))
-
-  has_a_single_for_each(levels, tables, singles, rows, index)
-  prove is_remembered(levels, tables, singles[index], earlier, index)
-  key_columns = levels[index].key_columns
-  prove is_present(levels, row, index) == not all_null(row, key_columns)
-  prove is_present(levels, earlier, index) == not all_null(earlier, key_columns)
-  prove if all_null(row, key_columns) and all_null(earlier, key_columns) {
-    cells(earlier, key_columns) == cells(row, key_columns)
-  }
 }
 
 proof fn first_key_differs(
@@ -198,7 +178,6 @@ proof fn first_key_differs(
     if rows.first_where(other => find(levels, tables, other, above.level) == parent)
         is some(earlier) {
       prove is_remembered(levels, tables, singles[index], earlier, index)
-      switch_is_another_key(levels, tables, singles, rows, earlier, row, index)
     }
   }
 }
@@ -229,7 +208,6 @@ proof fn merging_remembers(
 
   claim remembers(levels, after, singles_after, rows + [row])
 
-  prove every index in 0..levels.size { find(levels, after, row, index) == places[index] }
   prove every index, level in levels {
     if level.kind.is_single and level.parent is some(above) {
       singles_after[index].size == after[above.level].size and every other in rows + [row] {
@@ -237,10 +215,6 @@ proof fn merging_remembers(
       }
     }
   } by {
-    has_a_single_for_each(levels, before, singles_before, rows, index)
-    prove not switches_child(levels, before, singles_before, row, index)
-    prove is_settled(level, singles_before[index], singles_after[index], places, index)
-    prove is_remembered(levels, after, singles_after[index], row, index)
     prove every earlier in rows {
       is_remembered(levels, after, singles_after[index], earlier, index)
     } by {
