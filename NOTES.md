@@ -9,8 +9,8 @@
 5. A row that is refused leaves nothing behind in the result.
 6. A stream refuses a parent key that is out of order, so I never get one parent in two pieces. That
    holds whether I write my own order like `<` or like `<=`, and even if I go on past errors.
-7. Sorted rows, whose different keys are strictly in order, give me the same records whether I stream
-   them or fold them all at once.
+7. Sorted rows, whose different keys are strictly in order, give me the same records whether I
+   stream them or fold them all at once.
 8. A stream never moves on to a key that my order also puts before the current one.
 9. A single child is never chosen for me. If an object's rows don't all name the same one, I'm told,
    whatever their order.
@@ -28,8 +28,8 @@
 - Leaving out `Stream.finish` compiles, and loses the last parent. README.md warns of that.
 - A row with several faults reports only the first of: wrong width, null top-level key, missing
   required child, out of order, disagreement. Within one of those, an object comes before its
-  children, and fields and children go in the shape's order, each child with all that's below it.
-  A single child's key, whether it's missing or different, takes that child's turn, before its fields.
+  children, and fields and children go in the shape's order, each child with all that's below it. A
+  single child's key, whether it's missing or different, takes that child's turn, before its fields.
 - An object's first row, in an error, is the first that was accepted.
 - A list of values that's given an empty list of key columns is refused for the empty key.
 - Fields and children of all kinds share one set of names. A ShapeError's message calls a child of
@@ -41,5 +41,5 @@
 - Every NaN is the same value, and sorts after every number. 0.0 and -0.0 are different values.
 - Two columns may have the same name, as long as the shape doesn't use it.
 - In JSON, fields come first, and then children of all kinds in the shape's order. Bytes are base64,
-  and a float that isn't finite is a string. Times are RFC 3339, except that a year outside 0 to 9999
-  has a sign and six digits.
+  and a float that isn't finite is a string. Times are RFC 3339, except that a year outside 0 to
+  9999 has a sign and six digits.

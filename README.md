@@ -98,15 +98,15 @@ A Value is `:null`, `:bool(b)`, `:int(n)`, `:text(t)`, `:bytes(b)`, `:time(momen
   unique under that parent. Key columns are in the JSON only if you add them as fields too.
 - A child whose key columns are all null creates nothing, and nor do its own children. So leave the
   parent's columns out of a child's key, or it will never be all null.
-- All the rows of one object must give its single child the same key, and one that's all null differs
-  from any other. Nothing is required under an absent object.
-- A list of values follows the rules of any list. So two payments of 500 are `[500,500]` if it's keyed
-  by payment and `[500]` if it isn't, and a null value is listed unless its key is all null.
+- All the rows of one object must give its single child the same key, and one that's all null
+  differs from any other. Nothing is required under an absent object.
+- A list of values follows the rules of any list. So two payments of 500 are `[500,500]` if it's
+  keyed by payment and `[500]` if it isn't, and a null value is listed unless its key is all null.
 - Values are compared exactly: `1` isn't `"1"`, and the decimal `1.0` isn't `1.00`. Null is the same
   as null, and differs from any other value.
-- A Stream expects the top-level keys to be `ascending`: column by column, numbers and times by size,
-  text by its bytes, and nulls last. One column may mix ints, floats and decimals.
-  There's also `rowfold.descending`. The rows of one parent may be in any order.
+- A Stream expects the top-level keys to be `ascending`: column by column, numbers and times by
+  size, text by its bytes, and nulls last. One column may mix ints, floats and decimals. There's
+  also `rowfold.descending`. The rows of one parent may be in any order.
 - **A database may sort another way.** Its collation may not go by bytes, and SQLite puts nulls
   first. Say `collate "C"` (in Postgres) or `nulls last` in the query, or pass your own
   `comes_before: fn([Value], [Value]) -> Bool`. You may write it like `<` or like `<=`.
@@ -143,9 +143,9 @@ src/proved.stet has the claims about a whole stream.
   appearance, with the values that all of its rows have in the columns that the shape names. The
   same goes for children of every kind at any depth, from just their parent's rows. A key that's all
   null creates nothing. `field`, `list`, `child` and `value_list` find what's in a record by name.
-- **Single children.** In each record from `fold`, a Folder or a Stream, at any depth, a single child
-  is the one that all of its parent's accepted rows name, or is absent in them all. A required one is
-  never absent.
+- **Single children.** In each record from `fold`, a Folder or a Stream, at any depth, a single
+  child is the one that all of its parent's accepted rows name, or is absent in them all. A required
+  one is never absent.
 - **Lists of values.** `value_list` gives exactly one entry for each key that isn't all null, in
   order of first appearance, and it's the value in each accepted row that has that key.
 - **Refusals.** A shape is refused exactly when it doesn't fit the columns. A Folder refuses a row
@@ -156,7 +156,8 @@ src/proved.stet has the claims about a whole stream.
 - **A Stream, with any `comes_before`.** It holds at most one parent. It accepts a different one
   exactly when the row has the right width, a parent and its required children, and `comes_before`
   puts its key after the current one and not also before it. Only then does it return the current
-  one. Each parent that `push` or `finish` returns is what the rows accepted since it began fold into.
+  one. Each parent that `push` or `finish` returns is what the rows accepted since it began fold
+  into.
 - **A Stream in your own order, like `<` or `<=`.** No parent comes in two pieces, even if you go on
   past errors. The order only has to be transitive: if it puts a before b, and b before c, then it
   puts a before c.
@@ -168,9 +169,9 @@ src/proved.stet has the claims about a whole stream.
   one value. `Float.number` gives the same number back.
 
 **Where the proofs stop**
-- If a top-level key column holds decimals, the claims about `ascending` and `descending` assume that
-  decimals compare consistently with each other. Only if one column mixes them with ints or floats
-  do they assume that of all numbers together. Both are only tested.
+- If a top-level key column holds decimals, the claims about `ascending` and `descending` assume
+  that decimals compare consistently with each other. Only if one column mixes them with ints or
+  floats do they assume that of all numbers together. Both are only tested.
 - Nothing checks that your own `comes_before` is transitive, or that it returns. As long as no key
   comes twice, the Stream's parents are still proved to be what its accepted rows fold into.
 - The claims are about calls that return. The indexes that match a shape, fold rows and read a
