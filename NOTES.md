@@ -1,5 +1,12 @@
 # Notes
 
+## Open question
+- **What if I take a stream's parent, and then more of its rows arrive,** as when a batch ends in
+  the middle of an order? The ticket doesn't say. Accepting them would give me one parent in two
+  pieces (rule 6), and ignoring them would lose them (rule 12). So each is refused as out of order,
+  even one that only repeats an earlier row, and the record that I took lacks what they'd have
+  added. Is that what you want, or should there be a way to get the rest as a second piece?
+
 ## Rules that must always hold
 1. Every parent and child in my rows is in the result exactly once, under its own parent, however
    often the join repeated it.
@@ -8,15 +15,21 @@
 4. If two rows disagree about the same object, I'm told. No value silently wins.
 5. A row that is refused leaves nothing behind in the result.
 6. A stream refuses a parent key that is out of order, so I never get one parent in two pieces. That
-   holds whether I write my own order like `<` or like `<=`, and even if I go on past errors.
+   holds whether I write my own order like `<` or like `<=`, and even if I go on past errors or
+   take the current parent.
 7. Sorted rows, whose different keys are strictly in order, give me the same records whether I
-   stream them or fold them all at once.
-8. A stream never moves on to a key that my order also puts before the current one.
+   stream them or fold them all at once. If I take a parent before its last row, the rest of its
+   rows are refused, and this holds of those that were accepted.
+8. A stream never moves on to a key that my order also puts before the current one, or before the
+   one that I've just taken.
 9. A single child is never chosen for me. If an object's rows don't all name the same one, I'm told,
    whatever their order.
 10. No record that I'm given lacks a required child.
 11. A list of values has exactly one entry for each child, however often the join repeated it, even
     where two children's values are equal.
+12. Taking a stream's current parent loses nothing. Once I've finished, every row that the stream
+    accepted is in a record that I was given.
+13. The parent that I take is exactly what finishing would have given me at that moment.
 
 ## Other rules that a user would notice
 - A child's key identifies it only under its own parent. So product 7 can be "nut" in one order and
@@ -34,7 +47,10 @@
 - A list of values that's given an empty list of key columns is refused for the empty key.
 - Fields and children of all kinds share one set of names. A ShapeError's message calls a child of
   any kind a list.
-- Row numbers count the rows that were refused, so they match positions in the input.
+- Row numbers count the rows that were refused, so they match positions in the input. Taking a
+  parent isn't a row.
+- A row of a parent that I've taken is out of order even if it also disagrees with that parent. Its
+  error has the same key twice, and its message says that the parent was taken.
 - An error's message shows keys, but not the values of fields, which may be private.
 - Values of different kinds sort as bool, number, text, bytes, time and then null. Numbers go by
   their exact size, so the float 0.1 is just after the decimal 0.1.
