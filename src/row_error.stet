@@ -11,6 +11,7 @@ pub type RowError =
   | missing_child(row: Int, path: List<Text>, keys: List<List<Value>>)
   | conflict(Conflict)
   | different_child(ChildConflict)
+  // The two keys are the same only if that parent was taken from the Stream.
   | out_of_order(row: Int, key: List<Value>, previous: List<Value>)
 
 // Two rows give different values for one field of the same object. `path` names the children that
@@ -46,8 +47,10 @@ RowError is Shown {
       :missing_child(row, path, keys) => "row {row} lacks the required {describe_child(path, keys)}"
       :conflict(conflict) => conflict.text()
       :different_child(conflict) => conflict.text()
-      :out_of_order(row, key, previous) =>
-        "row {row} is out of order: parent {key} can't follow {previous}"
+      :out_of_order(row, key, previous) => {
+        reason = if key == previous { ", which was already taken" } else { "" }
+        "row {row} is out of order: parent {key} can't follow {previous}{reason}"
+      }
     }
   }
 }

@@ -12,13 +12,16 @@ import ./value { Value, ascending }
 pub unique type Stream {
   internal readonly folder: Folder,
   internal readonly comes_before: fn([Value], [Value]) -> Bool,
-  // The parents that `push` has returned and their rows, which only claims can read.
+  // The key of the last parent that was taken, which stands in for the current one until the next
+  // parent begins.
+  internal readonly taken_key: List<Value>? = none,
+  // The parents that have been handed back and their rows, which only claims can read.
   internal readonly returned: ProofOnly<List<Record>> = proof_only([]),
   internal readonly returned_rows: ProofOnly<List<Row>> = proof_only([]),
 }
   claim @folder.parent_keys().size <= 1
   claim every row in @folder.rows { @folder.parent_keys() == [@folder.key_in(row)] }
-  claim if @folder.parent_keys().is_empty() { @returned.is_empty() and @returned_rows.is_empty() }
+  claim if @folder.parent_keys().is_empty() { @taken_key == keys_of(@returned).last() }
   // Each parent's key is strictly after the one before it. Unless the order goes round in a circle,
   // that means that none repeats.
   claim is_rising(keys_of(@returned) + @folder.parent_keys(), @comes_before)
@@ -40,6 +43,11 @@ internal spec fn Stream.rows(self) -> [Row] { @returned_rows + @folder.rows }
 
 // The key of each parent so far, including the current one.
 internal spec fn Stream.keys(self) -> [List<Value>] { keys_of(@returned) + @folder.parent_keys() }
+
+// The key of the current parent, or else of the one that was just taken, if there is one.
+internal spec fn Stream.latest_key(self) -> List<Value>? {
+  if @folder.parent_keys() is [key] { key } else { @taken_key }
+}
 
 spec fn listed(parent: Record?) -> [Record] {
   if parent is some(record) { [record] } else { [] }
@@ -65,17 +73,18 @@ pub fn Stream.new(
   Stream { folder: Folder.new(shape, columns), comes_before }
 }
 
-// Adds a row. If it begins a new parent, returns the previous one. A row that's refused adds
-// nothing and ends no parent, so the caller may note the error and go on.
+// Adds a row. If it begins a new parent, returns the previous one, unless that was taken. A row
+// that's refused adds nothing and ends no parent, so the caller may note the error and go on.
 pub fn Stream.push(edit self, row: [Value]) -> Record? fails RowError {
   spec held = (old @folder).parent_keys()
   spec next = (old @folder).key_in(row)
-  spec begins_another = held.size == 1 and held[0] != next
+  spec latest = (old self).latest_key() else []
+  spec begins_another = (old self).latest_key() is not none and held != [next]
 
   claim fails
     == (not (old @folder).admits(row)
       or if begins_another {
-        not @comes_before(held[0], next) or @comes_before(next, held[0])
+        not @comes_before(latest, next) or @comes_before(next, latest)
       } else {
         contradicts(@folder.shape, @folder.columns, old @folder.rows, row)
       })
@@ -86,7 +95,7 @@ pub fn Stream.push(edit self, row: [Value]) -> Record? fails RowError {
       error is :out_of_order(number, refused, current)
         and number == @folder.row_count
         and refused == next
-        and current == held[0]
+        and current == latest
     } else {
       rules.is_reason(error, @folder.shape, @folder.columns, row, @folder.row_count)
     }
@@ -95,7 +104,11 @@ pub fn Stream.push(edit self, row: [Value]) -> Record? fails RowError {
   claim if fails { @folder.has_same_objects(old @folder) }
   claim if succeeds { @folder.parent_keys() == [next] }
   claim if succeeds {
-    if begins_another { result is some(parent) and parent.key == held[0] } else { result is none }
+    if begins_another and held is [key] {
+      result is some(parent) and parent.key == key
+    } else {
+      result is none
+    }
   }
 
   // An accepted row joins the current parent's, and a parent is returned with all that its rows
@@ -121,13 +134,10 @@ pub fn Stream.push(edit self, row: [Value]) -> Record? fails RowError {
   key = @folder.parent_key(row)
   var finished: Record? = none
   if @folder.last_parent_key() is some(previous) and previous != key {
-    // Keys that differ but tie are refused too, since the database may interleave their rows.
-    if not @comes_before(previous, key) or @comes_before(key, previous) {
-      fail :out_of_order(row: @folder.row_count, key, previous)
-    }
+    @check_order(previous, key)
 
     spec rows = @folder.rows
-    finished = take_parent(edit @folder)
+    finished = take_only_record(edit @folder)
     proof if has_no_repeats(keys_of(@returned + listed(finished))) {
       rules.folds_join(
         @folder.shape,
@@ -141,14 +151,49 @@ pub fn Stream.push(edit self, row: [Value]) -> Record? fails RowError {
 
     @returned = proof_only(@returned + listed(finished))
     @returned_rows = proof_only(@returned_rows + rows)
+  } else if @taken_key is some(previous) and @folder.last_parent_key() is none {
+    // This refuses the taken parent's own key too, or that parent would come in two pieces.
+    @check_order(previous, key)
   }
 
-  // If a parent was just taken, the folder is empty, so this can't fail and lose it.
+  // If a parent has just ended, the folder is empty, so this can't fail and lose it.
   @folder.merge(row)
   finished
 }
 
-// Returns the last parent, or none if no row was accepted.
+// Refuses the latest row unless its key is strictly after the previous parent's. Keys that differ
+// but tie are refused too, since the database may interleave their rows.
+fn Stream.check_order(self, previous: [Value], key: [Value]) fails RowError {
+  if not @comes_before(previous, key) or @comes_before(key, previous) {
+    fail :out_of_order(row: @folder.row_count, key, previous)
+  }
+}
+
+// Returns what `finish` would, but leaves the stream to go on from the next parent. Any more rows
+// of this one are then out of order, so only take a parent that has had all its rows.
+pub fn Stream.take_parent(edit self) -> Record? {
+  claim keys_of(listed(result)) == (old @folder).parent_keys()
+  claim is_fold(@folder.shape, @folder.columns, old @folder.rows, listed(result))
+  claim have_single_children(@folder.shape, @folder.columns, old @folder.rows, listed(result))
+  claim @folder.rows == [] and @folder.parent_keys() == []
+  claim @rows() == (old self).rows() and @returned == old @returned + listed(result)
+
+  // The next row has the number that it would have had, and has to follow the same key.
+  claim @folder.row_count == old @folder.row_count and @latest_key() == (old self).latest_key()
+
+  spec rows = @folder.rows
+  taken = take_only_record(edit @folder)
+  proof if has_no_repeats(keys_of(@returned + listed(taken))) {
+    rules.folds_join(@folder.shape, @folder.columns, @returned_rows, @returned, rows, listed(taken))
+  }
+
+  @returned = proof_only(@returned + listed(taken))
+  @returned_rows = proof_only(@returned_rows + rows)
+  if taken is some(parent) { @taken_key = parent.key }
+  taken
+}
+
+// Returns the last parent, or none if that was taken or no row was accepted.
 pub fn Stream.finish(take self) -> Record? {
   claim if (old @folder).parent_keys() is [key] {
     result is some(parent) and parent.key == key
@@ -174,24 +219,11 @@ pub fn Stream.finish(take self) -> Record? {
     )
   }
 
-  spec whole = self
-  var folder = take @folder
-  last = take_parent(edit folder)
-  proof if has_no_repeats(keys_of(whole.returned + listed(last))) {
-    rules.folds_join(
-      folder.shape,
-      folder.columns,
-      whole.returned_rows,
-      whole.returned,
-      whole.folder.rows,
-      listed(last),
-    )
-  }
-
-  last
+  var stream = self
+  stream.take_parent()
 }
 
-fn take_parent(edit folder: Folder) -> Record? {
+fn take_only_record(edit folder: Folder) -> Record? {
   proved require folder.parent_keys().size <= 1
   claim keys_of(listed(result)) == (old folder).parent_keys()
   claim is_fold(folder.shape, folder.columns, old folder.rows, listed(result))
