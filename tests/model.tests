@@ -180,9 +180,23 @@ test "a Stream refuses a row that goes back, and otherwise gives what fold does"
   var stream = Stream.new(shape_of(nesting), columns)
   var accepted = List<Row>()
   var records = List<Record>()
+  takes_parents = each(false, true)
   for row in rows {
+    while takes_parents and rng.below(4) == 0 {
+      // What's taken is all that has been accepted and not yet handed back.
+      objects = try model(nesting, accepted)
+      held = objects[records.size..]
+      if stream.take_parent() is some(record) {
+        expect objects_of([record]) == held
+        records.push(record)
+      } else {
+        expect held == []
+      }
+    }
+
     var expected = verdict_on(nesting, accepted, row), verdict = Verdict.accepted
     goes_back = accepted.any(earlier => sort_key(nesting, row) < sort_key(nesting, earlier))
+      or records.any(record => record.key == cells_at(row, nesting.key))
     if goes_back and expected is :accepted | :disagrees { expected = :out_of_order }
 
     finished = stream.push(row) catch error {

@@ -75,6 +75,7 @@ test "names that tie are two parents to fold" {
 // With so few keys and ranks, rows often tie or go back to an earlier parent.
 type Key = Int where 0 <= it <= 3
 type Rank = Int where 0 <= it <= 2
+type Index = Int where 0 <= it <= 12
 
 fn key_in(cells: [Value]) -> Int {
   :int(key) = cells[0] else panic("the key is an int")
@@ -87,10 +88,19 @@ data Outcome {
   parents: List<Record> = [],
 }
 
-// Streams a row for each key, and goes on past errors.
-fn outcome_of(keys: [Key], take comes_before: fn([Value], [Value]) -> Bool) -> Outcome {
+// Streams a row for each key, and goes on past errors. It takes the current parent before each row
+// whose index is in `takes`.
+fn outcome_of(
+  keys: [Key],
+  take comes_before: fn([Value], [Value]) -> Bool,
+  takes: [Index] = [],
+) -> Outcome {
   var stream = Stream.new(shape(), columns, comes_before), outcome = Outcome {}
   for item, key in keys {
+    if takes.any(at => at == item) and stream.take_parent() is some(parent) {
+      outcome.parents.push(parent)
+    }
+
     cells = row("{key} {item}")
     finished = stream.push(cells) catch error {
       outcome.errors.push(error)
@@ -110,30 +120,40 @@ fn by_rank(a: [Value], b: [Value], ranks: [Rank; 4], lets_ties_through: Bool) ->
   if lets_ties_through { left <= right } else { left < right }
 }
 
-test "<= gives just what < does, and each parent comes whole" (keys: List<Key>, ranks: [Rank; 4]) {
-  outcome = outcome_of(keys, by_rank(_, _, ranks, true))
+test "<= gives just what < does, and each parent comes whole" (
+  keys: List<Key>,
+  ranks: [Rank; 4],
+  some_takes: List<Index>,
+) {
+  takes: List<Index> = if each(false, true) { some_takes } else { [] }
+  outcome = outcome_of(keys, by_rank(_, _, ranks, true), takes)
   expect outcome.parents == rowfold.fold(shape(), columns, outcome.accepted)
-  expect outcome == outcome_of(keys, by_rank(_, _, ranks, false))
+  expect outcome == outcome_of(keys, by_rank(_, _, ranks, false), takes)
 }
 
 fn by_table(a: [Value], b: [Value], is_before: [[Bool; 4]; 4]) -> Bool {
   is_before[key_in(a)][key_in(b)]
 }
 
-test "in any order at all, a key is refused if it goes back or ties" (
+test "in any order at all, a key is refused if it goes back, ties or was just taken" (
   keys: List<Key>,
   is_before: [[Bool; 4]; 4],
+  some_takes: List<Index>,
 ) {
+  takes: List<Index> = if each(false, true) { some_takes } else { [] }
   var current = keys.first() else return
-  var errors = List<RowError>()
+  var errors = List<RowError>(), is_taken = false
   for index, key in keys {
+    if index > 0 and takes.any(at => at == index) { is_taken = true }
     ties = is_before[current][key] == is_before[key][current]
-    if key != current and (ties or is_before[key][current]) {
+    is_refused = if key == current { is_taken } else { ties or is_before[key][current] }
+    if is_refused {
       errors.push(:out_of_order(index + 1, [:int(key)], [:int(current)]))
     } else {
       current = key
+      is_taken = false
     }
   }
 
-  expect outcome_of(keys, by_table(_, _, is_before)).errors == errors
+  expect outcome_of(keys, by_table(_, _, is_before), takes).errors == errors
 }
