@@ -102,6 +102,20 @@ fn stream(join: Join) -> List<Record> {
   orders
 }
 
+// Each order is a batch of its own, and is taken as soon as that ends.
+fn stream_in_batches(join: Join) -> List<Record> {
+  var sorted = Stream.new(shape(), columns), orders = List<Record>()
+  for number in 0..join.row_count() {
+    if sorted.push(join.row(number)) is not none { panic("an order came twice") }
+    if (number + 1) % (join.items * join.payments) == 0 {
+      orders.push(sorted.take_parent() else panic("an order is missing"))
+    }
+  }
+
+  if sorted.finish() is not none { panic("the last order came twice") }
+  orders
+}
+
 fn time(
   title: Str,
   join: Join,
@@ -123,6 +137,7 @@ fn main() {
 
   for join in joins {
     time("stream", join, 1, () => stream(join))
+    time("stream in batches", join, 1, () => stream_in_batches(join))
     time("fold sorted", join, 1, () => fold(join, 1))
     time("fold scattered", join, 500_009, () => fold(join, 500_009))
   }
