@@ -121,6 +121,7 @@ pub fn streamed(shape: Shape, columns: [Str], rows: [Row], is_descending: Bool) 
     invariant is_in_order(stream.keys(), is_descending)
     invariant stream.folder.parent_keys()
       == if done == 0 { [] } else { [cells(rows[done - 1], key_columns)] }
+    invariant stream.taken_key is none
     invariant every at in 0..done {
       may_follow(shape, columns, rows[..at], rows[at])
         and is_sorted_at(rows, key_columns, at, is_descending)
@@ -270,8 +271,8 @@ proof fn only_the_current_parent_matters(stream: Stream, row: Row, is_descending
 
   require is_in_order(stream.keys(), is_descending)
   require is_sortable(stream.keys() + [next])
-  require every held in stream.folder.parent_keys() {
-    held == next or goes_before(held, next, is_descending)
+  require if stream.latest_key() is some(latest) {
+    stream.folder.parent_keys() == [next] or goes_before(latest, next, is_descending)
   }
 
   claim contradicts(stream.folder.shape, stream.folder.columns, stream.rows(), row)
