@@ -6,7 +6,7 @@ import ./record { Record }
 import ./row_error { RowError }
 import ./rules { Row, cells, contradicts, is_fold, keys_of, may_follow }
 import ./shape as shapes { Shape, ShapeError, has_no_repeats }
-import ./stream { Stream, is_rising }
+import ./stream { Stream, is_rising, listed }
 import ./value { Value, is_sortable, key_sorts_before }
 
 // A caller gets back exactly the float that they gave, and a NaN for a NaN.
@@ -72,26 +72,33 @@ pub fn repeat_ends_parent(edit stream: Stream, row: [Value]) -> Bool {
   stream.push(row) is not none
 }
 
-// Whatever rows arrive, and even if the caller goes on past those that are refused, a Stream never
-// returns one parent in two pieces.
+// What a caller may do with a Stream before finishing it.
+pub type Step = push(Row) | take_parent
+
+// Whatever rows arrive, and even if the caller goes on past those that are refused or takes the
+// current parent, a Stream never returns one parent in two pieces.
 pub fn streamed_parents(
   shape: Shape,
   columns: [Str],
-  rows: [Row],
+  steps: [Step],
   is_descending: Bool,
 ) -> List<Record> fails ShapeError {
   claim if succeeds and is_sortable(keys_of(result)) { has_no_repeats(keys_of(result)) }
 
   var stream = new_stream(shape, columns, is_descending), parents = List<Record>()
-  for row in rows {
+  for step in steps {
     invariant parents == stream.returned
 
-    finished = stream.push(row) catch _ { continue }
+    finished = match step {
+      :push(row) => stream.push(row) catch _ { continue }
+      :take_parent => stream.take_parent()
+    }
+
     if finished is some(parent) { parents.push(parent) }
   }
 
   spec keys = stream.keys()
-  prove is_in_order(keys, is_descending)
+  prove is_in_order(keys, is_descending) by { cases is_descending }
   if stream.finish() is some(parent) { parents.push(parent) }
   prove keys_of(parents) == keys
   proof if is_sortable(keys) { keys_in_order_differ(keys, is_descending) }
@@ -180,7 +187,7 @@ pub fn stream_matches_fold(shape: Shape, columns: [Str], rows: [Row], is_descend
 pub fn streamed_in_own_order(
   shape: Shape,
   columns: [Str],
-  rows: [Row],
+  steps: [Step],
   pairs: List<KeyPair>,
 ) -> List<Record> fails ShapeError {
   // A Stream never moves on to a key that the order also puts before the current one.
@@ -192,10 +199,14 @@ pub fn streamed_in_own_order(
   claim if succeeds and is_transitive(pairs) { has_no_repeats(keys_of(result)) }
 
   var stream = Stream.new(shape, columns, is_listed(_, _, pairs)), parents = List<Record>()
-  for row in rows {
+  for step in steps {
     invariant parents == stream.returned
 
-    finished = stream.push(row) catch _ { continue }
+    finished = match step {
+      :push(row) => stream.push(row) catch _ { continue }
+      :take_parent => stream.take_parent()
+    }
+
     if finished is some(parent) { parents.push(parent) }
   }
 
@@ -205,6 +216,82 @@ pub fn streamed_in_own_order(
   prove keys_of(parents) == keys
   proof if is_transitive(pairs) { rising_keys_differ(keys, pairs) }
   parents
+}
+
+// Taking a parent gives exactly what finishing would have, and leaves nothing to hand back.
+pub fn taking_matches_finishing(edit asked: Stream, take finished: Stream) -> Bool {
+  proved require identical(asked, finished)
+  claim result
+
+  spec folder = asked.folder
+  taken = asked.take_parent()
+  last = finished.finish()
+  proof rules.fold_is_unique(folder.shape, folder.columns, folder.rows, listed(taken), listed(last))
+  taken == last and asked.take_parent() is none
+}
+
+// Taking parents loses nothing. This returns the rows that were accepted and the records that were
+// handed back, in any order at all: even one that goes round in a circle.
+pub fn accepted_and_given(
+  shape: Shape,
+  columns: [Str],
+  steps: [Step],
+  pairs: List<KeyPair>,
+) -> (List<Row>, List<Record>) fails ShapeError {
+  claim if succeeds {
+    every row in result.0 { rules.is_in_one_of(shape, columns, row, result.1) }
+  }
+
+  var stream = Stream.new(shape, columns, is_listed(_, _, pairs))
+  var accepted = List<Row>(), parents = List<Record>()
+  for step in steps {
+    invariant every row in accepted { not rules.all_null(row, shape.key_columns(columns)) }
+    invariant every row in accepted {
+      stream.folder.rows.has(row) or rules.is_in_one_of(shape, columns, row, parents)
+    }
+
+    spec held = stream.folder.rows
+    finished = match step {
+      :push(row) => stream.push(row) catch _ { continue }
+      :take_parent => stream.take_parent()
+    }
+
+    if finished is some(parent) {
+      proof parent_has_held_rows(shape, columns, accepted, held, parents, parent)
+      parents.push(parent)
+    }
+
+    if step is :push(row) { accepted.push(row) }
+  }
+
+  spec held = stream.folder.rows
+  if stream.finish() is some(parent) {
+    proof parent_has_held_rows(shape, columns, accepted, held, parents, parent)
+    parents.push(parent)
+  }
+
+  (accepted, parents)
+}
+
+proof fn parent_has_held_rows(
+  shape: Shape,
+  columns: [Str],
+  accepted: [Row],
+  held: [Row],
+  parents: [Record],
+  parent: Record,
+) {
+  require is_fold(shape, columns, held, [parent])
+  require every row in accepted { not rules.all_null(row, shape.key_columns(columns)) }
+  require every row in accepted {
+    held.has(row) or rules.is_in_one_of(shape, columns, row, parents)
+  }
+
+  claim every row in accepted { rules.is_in_one_of(shape, columns, row, parents + [parent]) } by {
+    rules.fold_has_every_row(shape, columns, held, [parent])
+    prove (parents + [parent]).has(parent)
+    prove every record in parents { (parents + [parent]).has(record) }
+  }
 }
 
 pub type KeyPair = (List<Value>, List<Value>)

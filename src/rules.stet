@@ -26,6 +26,20 @@ pub spec fn is_filled_from(shape: Shape, columns: [Str], rows: [Row], record: Re
     and every row in rows { record.values == cells(row, shape.field_columns(columns)) }
 }
 
+pub spec fn is_in_one_of(shape: Shape, columns: [Str], row: [Value], records: [Record]) -> Bool {
+  any record in records { is_in(shape, columns, row, record) }
+}
+
+// Whether a record has the row's key and values, and each of the row's children at any depth.
+spec fn is_in(shape: Shape, columns: [Str], row: [Value], record: Record) -> Bool {
+  record.key == cells(row, shape.key_columns(columns))
+    and record.values == cells(row, shape.field_columns(columns))
+    and every at, list in shape.lists {
+      all_null(row, list.shape.key_columns(columns))
+        or any child in (record.lists.get(at) else []) { is_in(list.shape, columns, row, child) }
+    }
+}
+
 // Whether each record, at any depth, has all its required children, and each of its single children
 // is the one that every one of its rows names, or is absent in them all.
 pub spec fn have_single_children(
@@ -242,6 +256,29 @@ pub proof fn fold_is_unique(shape: Shape, columns: [Str], rows: [Row], a: [Recor
         a[at].lists[list],
         b[at].lists[list],
       )
+    }
+  }
+}
+
+pub proof fn fold_has_every_row(shape: Shape, columns: [Str], rows: [Row], records: [Record]) {
+  require is_fold(shape, columns, rows, records)
+  claim every row in rows {
+    all_null(row, shape.key_columns(columns)) or is_in_one_of(shape, columns, row, records)
+  } by {
+    key_columns = shape.key_columns(columns)
+    first_keys_are_the_keys(rows, key_columns)
+    if keys_of(records).find(cells(row, key_columns)) is some(place) {
+      record = records[place]
+      own_rows = rows_with(rows, key_columns, record.key)
+      prove own_rows.has(row)
+      prove every at, list in shape.lists {
+        all_null(row, list.shape.key_columns(columns))
+          or is_in_one_of(list.shape, columns, row, record.lists[at])
+      } by {
+        fold_has_every_row(list.shape, columns, own_rows, record.lists[at])
+      }
+
+      prove is_in(shape, columns, row, record)
     }
   }
 }

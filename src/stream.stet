@@ -49,7 +49,7 @@ internal spec fn Stream.latest_key(self) -> List<Value>? {
   if @folder.parent_keys() is [key] { key } else { @taken_key }
 }
 
-spec fn listed(parent: Record?) -> [Record] {
+internal spec fn listed(parent: Record?) -> [Record] {
   if parent is some(record) { [record] } else { [] }
 }
 
