@@ -45,6 +45,24 @@ at a time. The last one comes from `finish`, so don't leave that out.
 
 demo/main.stet does both, decodes the records into its own types, and carries on past bad rows.
 
+If the rows come in batches, `take_parent` gets the last order of each without waiting for the next
+batch. The stream goes on, and so do its row numbers.
+
+```stet
+  var stream = rowfold.Stream.new(shape, columns)
+  for batch in [rows[..2], rows[2..]] {
+    for row in batch {
+      if stream.push(row) is some(order) { Console.print(order.json()) }
+    }
+
+    if stream.take_parent() is some(order) { Console.print(order.json()) }
+  }
+```
+
+**Only take a parent that has had all its rows.** Any more of them are refused as `:out_of_order`,
+so that it doesn't come in two pieces. If a batch can end in the middle of an order, as it can with
+a `limit` on the joined rows, leave that order in the stream.
+
 A child may also be a single object, or a plain value in a list.
 
 ```stet
@@ -85,6 +103,7 @@ That order has no customer.
 | `fold(shape, columns, rows)` | Folds rows in any order, and fails at the first bad one |
 | `Folder.new(shape, columns)`, `push(row)`, `finish()` | The same, a row at a time |
 | `Stream.new(shape, columns, comes_before)`, `push(row)`, `finish()` | Folds sorted rows. `push` returns a parent when the next one begins |
+| `stream.take_parent()` | Returns what `finish` would, or none if the stream holds no parent, and lets you go on from the next one. It never fails |
 | `record.field(name)`, `record.list(name)`, `record.value_list(name)` | A value, a list of records or a list of values, or none if the shape has no such name of that kind |
 | `record.child(name)` | `some(some(child))`, or `some(none)` if it's absent, or none if the shape has no such single child |
 | `record.key`, `record.values`, `record.lists` | The same by position, in the shape's order. `lists` has children of every kind: a single child as one record or none, and each plain value as a record with one field |
@@ -113,7 +132,7 @@ A Value is `:null`, `:bool(b)`, `:int(n)`, `:text(t)`, `:bytes(b)`, `:time(momen
 - Two different keys tie if the order puts neither first, or each before the other. In `ascending`,
   the decimal `1.00` ties with `1.0`, and the float `1.0` with the int `1`. A Stream refuses the
   second as out of order, while `fold` gives two parents. The current parent's own key is never out
-  of order.
+  of order, until you take that parent.
 - `!=` ties every pair of keys, so a Stream with that order never gets past the first parent. Rows
   that are grouped by parent but not sorted belong in a Folder.
 - **A Stream can't see that your order goes round in a circle, or changes its answers,** since it
@@ -128,7 +147,7 @@ or `:empty_key`. A RowError refuses one row, and gives its number, counting from
 | `:conflict` | An earlier row gave the same object another value. It has the keys, the field, both row numbers and both values. In a list of values, the field is the column's name |
 | `:different_child` | The object's first row gave its single child another key. It has the path to the child, the keys above it, both row numbers and both keys |
 | `:missing_child` | The row has an object, but an all-null key for its required child. It has the path to the child, and the keys above it |
-| `:out_of_order` | In a Stream, the parent's key is neither the current one nor strictly after it |
+| `:out_of_order` | In a Stream, the parent's key is neither the current one nor strictly after it. If that parent was taken, the key has to be strictly after it |
 | `:null_parent_key` | The top-level key is all null |
 | `:wrong_width` | The row doesn't have one value for each column |
 
@@ -155,16 +174,20 @@ src/proved.stet has the claims about a whole stream.
   refuse the shape or a row. A refused row leaves nothing in any record.
 - **A Stream, with any `comes_before`.** It holds at most one parent. It accepts a different one
   exactly when the row has the right width, a parent and its required children, and `comes_before`
-  puts its key after the current one and not also before it. Only then does it return the current
-  one. Each parent that `push` or `finish` returns is what the rows accepted since it began fold
-  into.
+  puts its key after the current one and not also before it. Only then does `push` return the
+  current one. Each parent that `push`, `take_parent` or `finish` returns is what the rows accepted
+  since it began fold into.
+- **Taking a parent, with any `comes_before`.** You get exactly what `finish` would have given, and
+  the Stream then holds nothing. Row numbers are unchanged, and the next key has to be strictly
+  after the taken one. Once you've finished, every accepted row is in a record that you were given,
+  with its values and its children at any depth.
 - **A Stream in your own order, like `<` or `<=`.** No parent comes in two pieces, even if you go on
-  past errors. The order only has to be transitive: if it puts a before b, and b before c, then it
-  puts a before c.
+  past errors or take parents. The order only has to be transitive: if it puts a before b, and b
+  before c, then it puts a before c.
 - **A Stream that's `ascending` or `descending`.** Those are strict orders, so no parent comes in
-  two pieces, even if you go on past errors. It accepts all the rows exactly when `fold` does and
-  each key is the same as the one before it or strictly follows that. It then gives the records
-  that `fold` does.
+  two pieces, even if you go on past errors or take parents. If you take none, it accepts all the
+  rows exactly when `fold` does and each key is the same as the one before it or strictly follows
+  that. It then gives the records that `fold` does.
 - **Floats.** `Value.of_float` keeps every bit of a number, so 0.0 isn't -0.0, and makes all NaNs
   one value. `Float.number` gives the same number back.
 
