@@ -289,8 +289,6 @@ proof fn parent_has_held_rows(
 
   claim every row in accepted { rules.is_in_one_of(shape, columns, row, parents + [parent]) } by {
     rules.fold_has_every_row(shape, columns, held, [parent])
-    prove (parents + [parent]).has(parent)
-    prove every record in parents { (parents + [parent]).has(record) }
   }
 }
 

@@ -270,15 +270,12 @@ pub proof fn fold_has_every_row(shape: Shape, columns: [Str], rows: [Row], recor
     if keys_of(records).find(cells(row, key_columns)) is some(place) {
       record = records[place]
       own_rows = rows_with(rows, key_columns, record.key)
-      prove own_rows.has(row)
       prove every at, list in shape.lists {
         all_null(row, list.shape.key_columns(columns))
           or is_in_one_of(list.shape, columns, row, record.lists[at])
       } by {
         fold_has_every_row(list.shape, columns, own_rows, record.lists[at])
       }
-
-      prove is_in(shape, columns, row, record)
     }
   }
 }

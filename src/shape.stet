@@ -196,6 +196,7 @@ fn add_levels(
   })
 
   for list, child in shape.lists {
+    // Adding a child's levels keeps the layout, and this level's own parent and shape.
     invariant is_partial_layout(levels, columns) and levels.size > level
     invariant levels[level].parent == parent and levels[level].shape == shape
     invariant every done in 0..list { has_level_under(levels, level, done) }
