@@ -159,57 +159,64 @@ already given may be missing that row's children.
 These hold for any shape and any number of rows. src/rules.stet defines their terms, and
 src/proved.stet has the claims about a whole stream.
 - **The records.** `fold` and `Folder.finish` return one record for each key, in order of first
-  appearance, with the values that all of its rows have in the columns that the shape names. The
-  same goes for children of every kind at any depth, from just their parent's rows. A key that's all
-  null creates nothing. `field`, `list`, `child` and `value_list` find what's in a record by name.
-- **Single children.** In each record from `fold`, a Folder or a Stream, at any depth, a single
-  child is the one that all of its parent's accepted rows name, or is absent in them all. A required
-  one is never absent.
+  appearance, with the values that all of its rows have. The same goes for children of every kind at
+  any depth, from just their parent's rows. A key that's all null creates nothing. `field`, `list`,
+  `child` and `value_list` find what's in a record by name.
+- **Single children.** A single child is the one that all of its parent's rows name, or is absent in
+  them all. A required one is never absent. That holds at any depth, and in a Stream too.
 - **Lists of values.** `value_list` gives exactly one entry for each key that isn't all null, in
-  order of first appearance, and it's the value in each accepted row that has that key.
-- **Refusals.** A shape is refused exactly when it doesn't fit the columns. A Folder refuses a row
-  exactly when its width is wrong, its top-level key is all null, it lacks a required child, or it
-  disagrees with an accepted row about a field or a single child's key. Its error has the row's
-  number, and is for the first of those four that applies. `fold` fails exactly when a Folder would
-  refuse the shape or a row. A refused row leaves nothing in any record.
-- **A Stream, with any `comes_before`.** It holds at most one parent. It accepts a different one
-  exactly when the row has the right width, a parent and its required children, and `comes_before`
-  puts its key after the current one and not also before it. Only then does `push` return the
-  current one. Each parent that `push`, `take_parent` or `finish` returns is what the rows accepted
-  since it began fold into.
-- **Taking a parent, with any `comes_before`.** You get exactly what `finish` would have given, and
-  the Stream then holds nothing. Row numbers are unchanged, and the next key has to be strictly
-  after the taken one. Once you've finished, every accepted row is in a record that you were given,
-  with its values and its children at any depth.
-- **A Stream in your own order, like `<` or `<=`.** No parent comes in two pieces, even if you go on
-  past errors or take parents. The order only has to be transitive: if it puts a before b, and b
-  before c, then it puts a before c.
-- **A Stream that's `ascending` or `descending`.** Those are strict orders, so no parent comes in
-  two pieces, even if you go on past errors or take parents. If you take none, it accepts all the
-  rows exactly when `fold` does and each key is the same as the one before it or strictly follows
-  that. It then gives the records that `fold` does.
+  order of first appearance. It's the value that all the rows with that key have.
+- **Refused shapes.** A shape is refused exactly when a level has no key columns, uses a name twice,
+  or uses a column that's missing or ambiguous.
+- **Refused rows.** A Folder refuses a row exactly when its width is wrong, its top-level key is all
+  null, it lacks a required child, or it disagrees with an accepted row about a field or a single
+  child's key. Its error has the row's number, and is for the first of those four that applies. A
+  refused row leaves nothing in any record. `fold` fails exactly when a Folder would refuse the
+  shape or a row.
+- **A Stream, in any order.** It holds at most one parent, and each one that it gives you is what
+  the rows accepted since that parent began fold into. A row with a new key is accepted exactly when
+  it has the right width, a parent and its required children, and its key is strictly after the
+  current one. Only then does `push` return the current parent.
+- **Taking a parent.** You get exactly what `finish` would have given, and the Stream then holds no
+  parent. Row numbers are unchanged, and the next key has to be strictly after the taken one. Once
+  you've finished, every accepted row is in a record that you were given, with its values and its
+  children at any depth.
+- **No parent comes in two pieces,** even if you go on past errors or take parents. That holds for
+  `ascending` and `descending`. It also holds for your own order, like `<` or `<=`, as long as it's
+  transitive: if it puts a before b, and b before c, then it puts a before c.
+- **Streaming matches folding,** if the order is `ascending` or `descending` and you don't call
+  `take_parent`. A Stream accepts all the rows exactly when `fold` does and each key is the same as
+  the one before it or strictly after it. It then gives the records that `fold` does.
 - **Floats.** `Value.of_float` keeps every bit of a number, so 0.0 isn't -0.0, and makes all NaNs
   one value. `Float.number` gives the same number back.
 
 **Where the proofs stop**
-- If a top-level key column holds decimals, the claims about `ascending` and `descending` assume
-  that decimals compare consistently with each other. Only if one column mixes them with ints or
-  floats do they assume that of all numbers together. Both are only tested.
-- Nothing checks that your own `comes_before` is transitive, or that it returns. As long as no key
-  comes twice, the Stream's parents are still proved to be what its accepted rows fold into.
-- The claims are about calls that return. The indexes that match a shape, fold rows and read a
-  record are proved to be in range.
+- They cover the rows that were accepted. A parent that comes in one piece still lacks whatever its
+  refused rows had, such as those that arrived after you took it.
+- They take it on trust that `child` and `required_child` are treated as single children, and that
+  `list` and `value_list` aren't. That's only tested.
+- If a top-level key column holds decimals, the proofs about `ascending` and `descending` assume
+  that decimals compare consistently with each other, and with any ints or floats in that column.
+  That's only tested.
+- Nothing checks that your own `comes_before` is transitive, or that it returns.
+- They say nothing of a call that panics, though no index can be out of range while a shape is
+  matched, rows are folded or a record is read.
 
 **Checked at run time,** by a panic: that `ascending` and `descending` get keys of one size, that
 a decimal can be compared with another number, the depth of a shape's nesting, the count of rows,
 that an entry in a list of values has one field, and the indexes in an error's message.
 
-**Only tested:** which object, child, field, keys, values and earlier row an error names, which of
-the two errors a disagreement gets, which error a bad shape gets, that `fold` reports the first bad
-row, the errors' messages, reading a decimal, that decimals and mixed kinds of number sort by size,
-the order of the other kinds, and JSON. The tests compare both ways of folding with a plain model on
-generated shapes and rows. For lists of records, they also compare them with SQLite's own nesting of
-a real join, and with the tables that long joins were made from.
+**Only tested**
+- **JSON.** The proofs are about records, and not about the text that `json()` makes of them.
+- **The details of errors:** which object, child, field, keys, values and earlier row one names,
+  whether a disagreement is a `:conflict` or a `:different_child`, which error a bad shape gets,
+  that `fold` reports the first bad row, and the messages.
+- **Decimals and mixed columns:** reading a decimal, that decimals and mixed kinds of number sort by
+  size, and how values of different kinds sort.
+
+The tests compare both ways of folding with a plain model on generated shapes and rows. For lists of
+records, they also compare them with SQLite's own nesting of a real join, and with the tables that
+long joins were made from.
 
 A row costs one hash lookup for each level. test/large.stet and test/large_kinds.stet fold joins of
 1.2 million rows, in 0.2 to 2 seconds each.
