@@ -41,3 +41,54 @@ README.md or NOTES.md allows each of these, but each could hurt a user. Rows are
   committed table is right. README.md now says that this part is only tested.
 - "No parent comes in two pieces" could be read as "every parent is whole", which gaps 1 and 3 show
   isn't so. README.md now says that the proofs cover only the rows that were accepted.
+
+## 2027-01-07, at afdeb4f
+**No bug found.** This is a second review of the same code, which looked where the first didn't. It
+checked answers against other programs, and tried the package as a user would build and ship it.
+
+### What I tried
+- 1,500 random SQLite databases, each with five tables that SQLite itself joined and sorted. The key
+  had two columns, which mixed ints, floats, text, blobs and nulls. The rows went through a Folder,
+  or a Stream in either direction with parents taken. Every record matched what the tables held.
+- The order of a million pairs of nearly equal numbers, against Python's exact fractions. They had
+  neighboring and subnormal floats, ints at the limits, and decimals that differ in the 900th digit.
+- The JSON, read by Python: 300,000 floats bit for bit, every Unicode character, odd field names,
+  bytes, and 90,000 times. Also `json.decode` into optional children, Decimals and a list of three
+  million values.
+- Time, at two sizes: a 100 KB field that's repeated or in conflict, long keys that differ in one
+  place, keys of 20 flags, reading by name in a loop, an own order that holds a large table, a fold
+  for each of 400,000 queries, and 16 tasks that share a shape. All took about linear time.
+- Misuse. Pushing after `finish`, copying a Stream, editing a record, and dropping the result of
+  `push`, `take_parent` or `field` don't compile. A shape that's reused isn't changed.
+- `stet release` of the package and of a program that adds it, and `stet prove deps` there. All
+  three pass.
+
+I didn't try Postgres, or a build for a browser.
+
+### More known gaps, for the owner to decide
+README.md or NOTES.md allows each of these, but each could hurt a user. The first review's five
+still stand. Here 6 to 9 give no error.
+
+6. **A list of values drops equal amounts unless it's given a key.** With
+   `value_list("paid", column: "cents")`, two payments of 500 give `"paid":[500]`, so their total is
+   half of what was paid. That's the shortest way to write the call.
+7. **Leaving out `Stream.finish` compiles, and loses the last parent.** Pushing orders 1 and 2 gives
+   only order 1.
+8. **Rows can disagree about one customer, if they're of different orders.** With the single child
+   "customer", the rows (order 1, customer 7, "Ann") and (order 2, customer 7, "Bo") are both
+   accepted. SPEC.md's "the same object" could be read to cover that.
+9. **Data beside or under a null key is dropped.** The row (order 1, item null, sku "nut", part 5)
+   gives `"items":[]`. So a shape that keys items by a column that may be null, by mistake, loses
+   those items and their parts.
+10. **One conflict can cost a parent its later children.** Of (1, "Ann", item 10), (1, "Anne", 11)
+    and (1, "Anne", 12), the last two are refused. A caller who goes on gets order 1 with only item
+    10, though the errors name only the field. README.md spells this out only for `:out_of_order`.
+11. **The default order doesn't match a plain `order by` in SQLite, or one that ignores case.** The
+    keys (null, 1), ("east", 2) and ("west", 3) give only the first parent. Of "ann", "Bo", "Cy" and
+    "di", the middle two are refused. A query may work until the first such key turns up.
+12. **A message can show two different keys as the same,** since the float 7.0 prints as the int 7
+    does, and SQLite can hold both in one column. A single child with those keys gives
+    `different keys: [7] and [7]`, and the parents 1 and 1.0 give `parent [1] can't follow [1]`.
+13. **`Value.of_decimal` takes only numbers that are written as in JSON.** It returns none for ".5",
+    "+5" and "007", and for "NaN" and "Infinity", which a Postgres numeric may hold. README.md says
+    only that it returns none for what isn't a number.
