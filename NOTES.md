@@ -1,12 +1,5 @@
 # Notes
 
-## Open question
-- **What if I take a stream's parent, and then more of its rows arrive,** as when a batch ends in
-  the middle of an order? The ticket doesn't say. Accepting them would give me one parent in two
-  pieces (rule 6), and ignoring them would lose them (rule 12). So each is refused as out of order,
-  even one that only repeats an earlier row, and the record that I took lacks what they'd have
-  added. Is that what you want, or should there be a way to get the rest as a second piece?
-
 ## Rules that must always hold
 1. Every parent and child in my rows is in the result exactly once, under its own parent, however
    often the join repeated it.
@@ -30,6 +23,8 @@
 12. Taking a stream's current parent loses nothing. Once I've finished, every row that the stream
     accepted is in a record that I was given.
 13. The parent that I take is exactly what finishing would have given me at that moment.
+14. Once I've taken a parent, any more of its rows are refused, even one that only repeats an
+    earlier row. There's no second piece, so the record that I took lacks what they'd have added.
 
 ## Other rules that a user would notice
 - A child's key identifies it only under its own parent. So product 7 can be "nut" in one order and
