@@ -40,8 +40,8 @@
   single child's key, whether it's missing or different, takes that child's turn, before its fields.
 - An object's first row, in an error, is the first that was accepted.
 - A list of values that's given an empty list of key columns is refused for the empty key.
-- Fields and children of all kinds share one set of names. A ShapeError's message calls a child of
-  any kind a list.
+- Fields and children of all kinds share one set of names. A ShapeError's message says "child" and
+  "children", whatever the kind.
 - Row numbers count the rows that were refused, so they match positions in the input. Taking a
   parent isn't a row.
 - A row of a parent that I've taken is out of order even if it also disagrees with that parent. Its

@@ -111,14 +111,14 @@ ShapeError is Shown {
     match self {
       :unknown_column(column) => "the rows have no column named \"{column}\""
       :ambiguous_column(column) => "the rows have more than one column named \"{column}\""
-      :repeated_name(path, name) => "{describe(path)} has two fields or lists named \"{name}\""
+      :repeated_name(path, name) => "{describe(path)} has two fields or children named \"{name}\""
       :empty_key(path) => "{describe(path)} has no key columns"
     }
   }
 }
 
 fn describe(path: [Text]) -> Text {
-  if path.is_empty() { "the top level" } else { "the list \"{path.join(".")}\"" }
+  if path.is_empty() { "the top level" } else { "the child \"{path.join(".")}\"" }
 }
 
 // What the fields and lists of a level are called. All of the level's records share one copy.

@@ -48,6 +48,7 @@ test "every level needs a key" {
 test "an error says what to mend" {
   expect "{ShapeError.unknown_column("n")}" == `the rows have no column named "n"`
   expect "{ShapeError.ambiguous_column("id")}" == `the rows have more than one column named "id"`
-  expect "{ShapeError.repeated_name([], "a")}" == `the top level has two fields or lists named "a"`
-  expect "{ShapeError.empty_key(["items", "tags"])}" == `the list "items.tags" has no key columns`
+  expect "{ShapeError.repeated_name([], "a")}"
+    == `the top level has two fields or children named "a"`
+  expect "{ShapeError.empty_key(["items", "tags"])}" == `the child "items.tags" has no key columns`
 }
