@@ -1,6 +1,7 @@
 // Shapes that are refused, and what their messages say.
 
 import rowfold { Folder, Shape }
+import ./helpers { json_of_each, row, rows }
 
 // The message that a shape is refused with, or none if it's accepted.
 fn refusal(shape: Shape, columns: [Str]) -> Text? {
@@ -43,4 +44,55 @@ test "a message about a shape is the same whatever the kinds of its children" {
   )
 
   expect refusal(with_child(keyed("o"), outer, "a", level), ["o"]) == message
+}
+
+const shop_columns: [Str] = ["shop", "o", "line", "sku", "c", "name"]
+
+fn shop_order(item_key: [Str], customer_key: [Str]) -> Shape {
+  Shape.keyed_by(["shop", "o"])
+    .field("id", column: "o")
+    .list("items", Shape.keyed_by(item_key).field("sku"))
+    .required_child("customer", Shape.keyed_by(customer_key).field("name"))
+}
+
+test "a child's key can't have both its own columns and those of a key above it" {
+  expect refusal(shop_order(["o", "shop", "line"], ["shop", "c"]), shop_columns)
+    == `the child "items" repeats the key column "o" of a level above it, so leave that out`
+  expect refusal(shop_order(["line"], ["shop", "c"]), shop_columns)
+    == `the child "customer" repeats the key column "shop" of a level above it, so leave that out`
+}
+
+test "with those left out, an order gets no child that it doesn't have" {
+  var folder = Folder.new(shop_order(["line"], ["c"]), shop_columns)
+  folder.push(row("5 1 1 nut 7 Ann"))
+  expect folder.push(row("5 2 - - - -")) fails :missing_child(2, ["customer"], _)
+  expect json_of_each(folder.finish())
+    == [`{"id":1,"items":[{"sku":"nut"}],"customer":{"name":"Ann"}}`]
+}
+
+test "that goes for any level above, and any other fault in the shape is reported first" {
+  columns: List<Str> = ["o", "i", "n", "tag"]
+  shape = keyed("o").list("items", keyed("i").value_list("tags", "tag", keyed_by: ["n", "o"]))
+  expect refusal(shape, columns)
+    == `the child "items.tags" repeats the key column "o" of a level above it, so leave that out`
+  expect refusal(shape.list("notes", keyed("x")), columns) == `the rows have no column named "x"`
+}
+
+test "a child may be keyed only from above, and siblings may share key columns" {
+  shape = keyed("o")
+    .child("ship", keyed("o").field("city"))
+    .list("items", Shape.keyed_by(["w", "i"]).field("i"))
+    .list("packs", Shape.keyed_by(["w", "p"]).field("p"))
+
+  given = rows(["1 Oslo 3 10 20", "2 - - - -"])
+  expect json_of_each(rowfold.fold(shape, ["o", "city", "w", "i", "p"], given)) == [
+    `{"ship":{"city":"Oslo"},"items":[{"i":10}],"packs":[{"p":20}]}`,
+    `{"ship":{"city":null},"items":[],"packs":[]}`,
+  ]
+}
+
+test "a column that's only a field above may be in a child's key" {
+  shape = keyed("o").field("shop").list("items", Shape.keyed_by(["shop", "line"]).field("sku"))
+  expect json_of_each(rowfold.fold(shape, shop_columns, rows(["5 2 - - - -"])))
+    == [`{"shop":5,"items":[{"sku":null}]}`]
 }
