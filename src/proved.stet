@@ -15,6 +15,13 @@ pub proof fn float_reads_back(number: F64) {
     and if number.is_nan() { float.number().is_nan() } else { identical(float.number(), number) }
 }
 
+// `fold`, a Folder and a Stream each accept only a shape that fits, and give what their rows fold
+// into. So none of them gives a child that the rows don't have.
+pub proof fn no_child_is_invented(shape: Shape, columns: [Str], rows: [Row], records: [Record]) {
+  require shape.fits(columns), is_fold(shape, columns, rows, records)
+  claim rules.are_real(shape, columns, [], rows, records)
+}
+
 // A list of values has exactly one entry for each child's key, and that's the value in each of the
 // child's rows. `is_fold` holds of each list of records in a result, so this does at any depth.
 pub proof fn value_list_has_each_child_once(

@@ -75,6 +75,28 @@ spec fn is_only_child(children: [Record], rows: [Row], key_columns: [Int]) -> Bo
   }
 }
 
+// Whether no record, at any depth, comes from a row in which its own key columns are all null.
+// Those are the ones that no level above has in its key, and `above` names the others. A level
+// that has none of its own only groups its parent's columns.
+pub spec fn are_real(
+  shape: Shape,
+  columns: [Str],
+  above: [Text],
+  rows: [Row],
+  records: [Record],
+) -> Bool {
+  own_key = shape.own_key_columns(columns, above)
+  every record in records {
+    own_rows = rows_with(rows, shape.key_columns(columns), record.key)
+    not own_rows.is_empty()
+      and (own_key.is_empty() or every row in own_rows { not all_null(row, own_key) })
+      and every at, list in shape.lists {
+        record.lists.get(at) is some(children)
+          and are_real(list.shape, columns, above + shape.key_names(), own_rows, children)
+      }
+  }
+}
+
 // Whether a row may be added to those that were accepted before it.
 pub spec fn may_follow(shape: Shape, columns: [Str], earlier: [Row], row: [Value]) -> Bool {
   is_well_formed(shape, columns, row) and not contradicts(shape, columns, earlier, row)

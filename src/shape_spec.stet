@@ -25,10 +25,16 @@ pub spec fn Shape.key_columns(self, columns: [Str]) -> [Int] {
   @key.map(column => column_number(column, columns))
 }
 
+// Just those key columns that aren't named in `above`.
+pub spec fn Shape.own_key_columns(self, columns: [Str], above: [Text]) -> [Int] {
+  @key.filter(column => not above.has(column)).map(column => column_number(column, columns))
+}
+
 pub spec fn Shape.field_columns(self, columns: [Str]) -> [Int] {
   @fields.map(field => column_number(field.column, columns))
 }
 
+pub spec fn Shape.key_names(self) -> [Text] { @key }
 pub spec fn Shape.field_names(self) -> [Text] { @fields.map(field => field.name) }
 spec fn Shape.list_names(self) -> [Text] { @lists.map(list => list.name) }
 
