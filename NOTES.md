@@ -25,6 +25,8 @@
 13. The parent that I take is exactly what finishing would have given me at that moment.
 14. Once I've taken a parent, any more of its rows are refused, even one that only repeats an
     earlier row. There's no second piece, so the record that I took lacks what they'd have added.
+15. If a child has key columns that no level above has in its key, it never appears for a row in
+    which those are all null.
 
 ## Other rules that a user would notice
 - A child's key identifies it only under its own parent. So product 7 can be "nut" in one order and
@@ -39,6 +41,8 @@
   children, and fields and children go in the shape's order, each child with all that's below it. A
   single child's key, whether it's missing or different, takes that child's turn, before its fields.
 - An object's first row, in an error, is the first that was accepted.
+- Of several children whose keys repeat a column from above, the error names the first in the
+  shape's order, with a child before its own children.
 - A list of values that's given an empty list of key columns is refused for the empty key.
 - Fields and children of all kinds share one set of names. A ShapeError's message says "child" and
   "children", whatever the kind.

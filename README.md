@@ -115,8 +115,14 @@ A Value is `:null`, `:bool(b)`, `:int(n)`, `:text(t)`, `:bytes(b)`, `:time(momen
 ## Keys
 - Each child appears once under its parent, in order of first appearance. Its key only has to be
   unique under that parent. Key columns are in the JSON only if you add them as fields too.
-- A child whose key columns are all null creates nothing, and nor do its own children. So leave the
-  parent's columns out of a child's key, or it will never be all null.
+- A child whose key columns are all null creates nothing, and nor do its own children.
+- So leave the key columns of the levels above out of a child's key. A shape is refused if a key has
+  both one of those and a column of its own, since a row with no such child would give a blank one.
+  A child may be keyed only by columns from above, which groups some of an object's own columns, and
+  siblings may share key columns.
+- **A column that's only a field above isn't noticed.** If an order is keyed by `o` and has the
+  field `shop`, items keyed by `shop` and `line` are accepted, and an order with none gets a blank
+  one. Key them by `line` alone.
 - All the rows of one object must give its single child the same key, and one that's all null
   differs from any other. Nothing is required under an absent object.
 - A list of values follows the rules of any list. So two payments of 500 are `[500,500]` if it's
@@ -140,7 +146,9 @@ A Value is `:null`, `:bool(b)`, `:int(n)`, `:text(t)`, `:bytes(b)`, `:time(momen
 
 ## Errors
 A ShapeError comes before any row is read: `:unknown_column`, `:ambiguous_column`, `:repeated_name`
-or `:empty_key`. A RowError refuses one row, and gives its number, counting from 1:
+or `:empty_key`. If the shape has none of those faults, it may be `:repeated_key_column`. That has
+the path to the first child whose key mixes its own columns with key columns from above, and the
+first of those to leave out. A RowError refuses one row, and gives its number, counting from 1:
 
 | Case | When |
 |-|-|
@@ -162,12 +170,16 @@ src/proved.stet has the claims about a whole stream.
   appearance, with the values that all of its rows have. The same goes for children of every kind at
   any depth, from just their parent's rows. A key that's all null creates nothing. `field`, `list`,
   `child` and `value_list` find what's in a record by name.
+- **No invented children.** If a child has key columns that no level above has in its key, it never
+  comes from a row in which those are all null. That holds for every kind, at any depth, and in a
+  Stream too.
 - **Single children.** A single child is the one that all of its parent's rows name, or is absent in
   them all. A required one is never absent. That holds at any depth, and in a Stream too.
 - **Lists of values.** `value_list` gives exactly one entry for each key that isn't all null, in
   order of first appearance. It's the value that all the rows with that key have.
 - **Refused shapes.** A shape is refused exactly when a level has no key columns, uses a name twice,
-  or uses a column that's missing or ambiguous.
+  uses a column that's missing or ambiguous, or has a key with both a column that's in a key above
+  it and one that isn't.
 - **Refused rows.** A Folder refuses a row exactly when its width is wrong, its top-level key is all
   null, it lacks a required child, or it disagrees with an accepted row about a field or a single
   child's key. Its error has the row's number, and is for the first of those four that applies. A
@@ -209,8 +221,8 @@ that an entry in a list of values has one field, and the indexes in an error's m
 **Only tested**
 - **JSON.** The proofs are about records, and not about the text that `json()` makes of them.
 - **The details of errors:** which object, child, field, keys, values and earlier row one names,
-  whether a disagreement is a `:conflict` or a `:different_child`, which error a bad shape gets,
-  that `fold` reports the first bad row, and the messages.
+  whether a disagreement is a `:conflict` or a `:different_child`, which error a bad shape gets and
+  what it names, that `fold` reports the first bad row, and the messages.
 - **Decimals and mixed columns:** reading a decimal, that decimals and mixed kinds of number sort by
   size, and how values of different kinds sort.
 

@@ -20,6 +20,8 @@ pub proof fn float_reads_back(number: F64) {
 pub proof fn no_child_is_invented(shape: Shape, columns: [Str], rows: [Row], records: [Record]) {
   require shape.fits(columns), is_fold(shape, columns, rows, records)
   claim rules.are_real(shape, columns, [], rows, records)
+
+  rules.fold_is_real(shape, columns, [], rows, records)
 }
 
 // A list of values has exactly one entry for each child's key, and that's the value in each of the

@@ -302,6 +302,36 @@ pub proof fn fold_has_every_row(shape: Shape, columns: [Str], rows: [Row], recor
   }
 }
 
+pub proof fn fold_is_real(
+  shape: Shape,
+  columns: [Str],
+  above: [Text],
+  rows: [Row],
+  records: [Record],
+) {
+  require shape.has_no_mixed_key(above), is_fold(shape, columns, rows, records)
+  claim are_real(shape, columns, above, rows, records)
+
+  key_columns = shape.key_columns(columns)
+  own_key = shape.own_key_columns(columns, above)
+  prove own_key.is_empty() or own_key == key_columns
+  first_keys_are_the_keys(rows, key_columns)
+  prove every record in records {
+    every at, list in shape.lists {
+      are_real(
+        list.shape,
+        columns,
+        above + shape.key_names(),
+        rows_with(rows, key_columns, record.key),
+        record.lists[at],
+      )
+    }
+  } by {
+    own_rows = rows_with(rows, key_columns, record.key)
+    fold_is_real(list.shape, columns, above + shape.key_names(), own_rows, record.lists[at])
+  }
+}
+
 pub proof fn stays_consistent(shape: Shape, columns: [Str], rows: [Row], row: Row) {
   require are_consistent(shape, columns, rows), may_follow(shape, columns, rows, row)
   claim are_consistent(shape, columns, rows + [row])

@@ -21,7 +21,7 @@ pub table Kind | is_single: Bool {
 }
 
 // Starts a level whose objects are identified by these columns. A child's key only has to be unique
-// under its parent. Leave the parent's columns out of it, or it will never be all null.
+// under its parent. It can't have both columns of its own and those of a key above it.
 pub fn Shape.keyed_by(columns: [Str]) -> Shape {
   claim result.key == columns and result.fields == [] and result.lists == []
 
@@ -105,6 +105,7 @@ pub type ShapeError =
   | ambiguous_column(Text)
   | repeated_name(path: List<Text>, name: Text)
   | empty_key(path: List<Text>)
+  | repeated_key_column(path: List<Text>, column: Text)
 
 ShapeError is Shown {
   fn text(self) -> Text {
@@ -113,6 +114,8 @@ ShapeError is Shown {
       :ambiguous_column(column) => "the rows have more than one column named \"{column}\""
       :repeated_name(path, name) => "{describe(path)} has two fields or children named \"{name}\""
       :empty_key(path) => "{describe(path)} has no key columns"
+      :repeated_key_column(path, column) => "{describe(path)} repeats the key column \"{column}\" "
+        + "of a level above it, so leave that out"
     }
   }
 }
@@ -144,7 +147,31 @@ pub fn levels_of(shape: Shape, columns: [Str]) -> List<Level> fails ShapeError {
 
   var levels = List<Level>()
   add_levels(edit levels, shape, :objects, none, [], columns)
+
+  // This has its own pass, so that any other fault in the whole shape is reported first.
+  if first_mixed_key(shape, []) is some((path, column)) { fail :repeated_key_column(path, column) }
   levels
+}
+
+// A key that adds its own columns to some from a key above isn't all null where its own are, so a
+// row with no such child would give a blank one. This returns the path to the first such key, and
+// its first column that's in `above`, which has the key columns of the levels above this one.
+fn first_mixed_key(shape: Shape, above: [Text]) -> (List<Text>, Text)? {
+  claim (result is none) == shape.has_no_mixed_key(above)
+
+  if shape.key.first_where(column => above.has(column)) is some(repeated)
+      and shape.key.any(column => not above.has(column)) {
+    return ([], repeated)
+  }
+
+  if shape.lists.is_empty() { return none }
+  keys = above + shape.key
+  for child in shape.lists {
+    (path, column) = first_mixed_key(child.shape, keys) else continue
+    return ([child.name] + path, column)
+  }
+
+  none
 }
 
 fn add_levels(
@@ -164,7 +191,7 @@ fn add_levels(
     levels.is_empty() and kind is :objects
   }
 
-  claim succeeds == shape.fits(columns)
+  claim succeeds == shape.has_levels(columns)
   claim if succeeds {
     is_partial_layout(levels, columns)
       and levels.size > start

@@ -4,11 +4,22 @@ part of shape
 
 // Whether a shape can be used with rows that have these columns.
 pub spec fn Shape.fits(self, columns: [Str]) -> Bool {
+  @has_levels(columns) and @has_no_mixed_key([])
+}
+
+// Whether each level has a key, uses no name twice, and uses only columns that the rows have once.
+spec fn Shape.has_levels(self, columns: [Str]) -> Bool {
   not @key.is_empty()
     and has_no_repeats(@field_names() + @list_names())
     and (every column in @key { is_named_once(column, columns) })
     and (every field in @fields { is_named_once(field.column, columns) })
-    and every list in @lists { list.shape.fits(columns) }
+    and every list in @lists { list.shape.has_levels(columns) }
+}
+
+// Whether each level's key columns are either all in the keys above it, or none of them are.
+pub spec fn Shape.has_no_mixed_key(self, above: [Text]) -> Bool {
+  ((every column in @key { above.has(column) }) or (every column in @key { not above.has(column) }))
+    and every list in @lists { list.shape.has_no_mixed_key(above + @key) }
 }
 
 spec fn is_named_once(column: Str, columns: [Str]) -> Bool { columns.count_of(column) == 1 }

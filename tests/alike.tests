@@ -29,9 +29,10 @@ fn alike() -> List<(Value, Value)> {
 test "values that are only alike are two keys" {
   (a, b) = each(alike())
 
-  // The parent's column is in the child's key, so that a null there doesn't make it absent.
-  shape = Shape.keyed_by(["parent"]).list("children", Shape.keyed_by(["child", "parent"]))
-  parents = rowfold.fold(shape, ["parent", "child"], [[:int(1), a], [:int(1), b], [:int(1), a]])
+  // The child's key has a second column, so that a null in the first doesn't make it absent.
+  shape = Shape.keyed_by(["parent"]).list("children", Shape.keyed_by(["child", "version"]))
+  given: List<List<Value>> = [[:int(1), a, :int(1)], [:int(1), b, :int(1)], [:int(1), a, :int(1)]]
+  parents = rowfold.fold(shape, ["parent", "child", "version"], given)
   expect parents[0].lists[0].map(child => child.key[0]) == [a, b]
 }
 

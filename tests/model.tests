@@ -2,7 +2,9 @@
 // then do the same for each list inside each group. Shapes and rows are generated.
 
 import random
-import rowfold { ChildConflict, Conflict, Folder, Record, RowError, Shape, Stream, Value }
+import rowfold {
+  ChildConflict, Conflict, Folder, Record, RowError, Shape, ShapeError, Stream, Value,
+}
 
 // With so few values, rows often repeat a key, disagree, or have a null one.
 const cells: List<Value> = [:null, :int(0), :int(1), :text("1")]
@@ -47,7 +49,22 @@ fn model(nesting: Nesting, rows: [Row]) -> List<Object>? {
 // Each test runs with a shape that has only lists, and with one that has children of every kind.
 fn each_random_nesting(edit rng: random.Rng) -> Nesting {
   kinds: List<Kind> = if each(true, false) { [:list] } else { copy Kind.all }
-  random_nesting(edit rng, :list, kinds, 3)
+  var nesting = random_nesting(edit rng, :list, kinds, 3)
+  redraw_mixed_keys(edit rng, edit nesting, [])
+  nesting
+}
+
+// Whether a key has both a column that's in a key above it and one that isn't.
+fn is_mixed(key: [Int], above: [Int]) -> Bool { 0 < key.count(at => above.has(at)) < key.size }
+
+// A shape with a mixed key is refused, so there would be nothing to fold.
+fn redraw_mixed_keys(edit rng: random.Rng, edit nesting: Nesting, above: [Int]) {
+  while is_mixed(nesting.key, above) {
+    nesting.key = List.filled_by(nesting.key.size, _ => rng.below(columns.size))
+  }
+
+  keys = above + nesting.key
+  for edit inner in nesting.lists { redraw_mixed_keys(edit rng, edit inner, keys) }
 }
 
 fn random_nesting(edit rng: random.Rng, kind: Kind, kinds: [Kind], depth: Int) -> Nesting {
@@ -96,6 +113,33 @@ fn shape_of(nesting: Nesting) -> Shape {
   }
 
   shape
+}
+
+// An error for each mixed key, in the shape's order, with a child before its own children.
+fn model_mixed_keys(nesting: Nesting, path: List<Text>, above: [Int]) -> List<ShapeError> {
+  var errors = List<ShapeError>()
+  if is_mixed(nesting.key, above) {
+    errors.push(:repeated_key_column(path, columns[nesting.key.filter(at => above.has(at))[0]]))
+  }
+
+  for index, inner in nesting.lists {
+    errors.append(model_mixed_keys(inner, path + ["child{index}"], above + nesting.key))
+  }
+
+  errors
+}
+
+test "a shape is refused for its first mixed key, unless it has another fault" (seed: Int) {
+  var rng = random.new(seed)
+  nesting = random_nesting(edit rng, :list, Kind.all, 3)
+  shape = shape_of(nesting)
+  if model_mixed_keys(nesting, [], []).first() is some(first) {
+    expect Folder.new(shape, columns) fails error and error == first
+  } else {
+    expect Folder.new(shape, columns) succeeds
+  }
+
+  expect Folder.new(shape.list("last", Shape.keyed_by([])), columns) fails :empty_key(["last"])
 }
 
 fn objects_of(records: [Record]) -> List<Object> {

@@ -1,6 +1,6 @@
 // Shapes that are refused, and what their messages say.
 
-import rowfold { Folder, Shape }
+import rowfold { Folder, Shape, ShapeError, Stream }
 import ./helpers { json_of_each, row, rows }
 
 // The message that a shape is refused with, or none if it's accepted.
@@ -60,6 +60,13 @@ test "a child's key can't have both its own columns and those of a key above it"
     == `the child "items" repeats the key column "o" of a level above it, so leave that out`
   expect refusal(shop_order(["line"], ["shop", "c"]), shop_columns)
     == `the child "customer" repeats the key column "shop" of a level above it, so leave that out`
+}
+
+test "each way of folding refuses that shape, even with no rows" {
+  shape = shop_order(["o", "shop", "line"], ["shop", "c"])
+  expect rowfold.fold(shape, shop_columns, []) fails ShapeError.repeated_key_column(["items"], "o")
+  expect Folder.new(shape, shop_columns) fails :repeated_key_column(["items"], "o")
+  expect Stream.new(shape, shop_columns) fails :repeated_key_column(["items"], "o")
 }
 
 test "with those left out, an order gets no child that it doesn't have" {
