@@ -1,5 +1,6 @@
 // Reading a decimal, in any of the ways that an export may spell it.
 
+import json
 import rowfold { Shape, Stream, Value }
 
 fn decimal(digits: Str) -> Value {
@@ -28,4 +29,44 @@ test "anything else is refused" {
   expect Value.of_decimal(each("", ".", "-", "+", "+-5", ".e3", " 5", "1,5")) is none
   expect Value.of_decimal(each("NaN", "Infinity", "1e9999999999999999", "+.5e9999999999999999"))
     is none
+}
+
+fn digits_of(bytes: [u8]) -> Text { bytes.map(byte => "{byte % 10}").join("") }
+
+test "every spelling of a decimal is the value of its JSON, digit for digit" (
+  whole: List<u8>,
+  fraction: List<u8>,
+  power: u16,
+) {
+  (units, places) = (digits_of(whole).trim_start_chars("0"), digits_of(fraction))
+  minus = each("", "-")
+  exponent = each("", "e{power}", "E+0{power}", "e-{power}")
+  point = if places.is_empty() { "" } else { "." }
+  expected = minus + (if units.is_empty() { "0" } else { units }) + point + places + exponent
+
+  for sign in [minus, if minus.is_empty() { "+" } else { minus }] {
+    for zeros in ["", "0", "000"] {
+      if (zeros + units + places).is_empty() { continue }
+      for written_point in [point, "."] {
+        value = decimal(sign + zeros + units + written_point + places + exponent)
+        expect "{value}" == expected and value == decimal(expected)
+      }
+    }
+  }
+}
+
+// std's reader of floats takes the same spellings, and shares no code with `of_decimal`.
+test "of all short texts, just the numbers are read, each as JSON of the same size" {
+  var texts: List<Text> = [""]
+  for _ in 0..6 {
+    texts = texts.flat_map(text => "+-.07e ".char_list().map(next => "{text}{next}"))
+    for text in texts {
+      size = text.parse_float() catch error {
+        expect (Value.of_decimal(text) is none) == (error is :malformed)
+        continue
+      }
+
+      expect json.decode<F64>("{decimal(text)}") == size
+    }
+  }
 }
