@@ -110,7 +110,16 @@ That order has no customer.
 | `record.json()` | A JSON object, which `json.decode<YourType>` can read |
 
 A Value is `:null`, `:bool(b)`, `:int(n)`, `:text(t)`, `:bytes(b)`, `:time(moment)`,
-`Value.of_float(x)` or `Value.of_decimal("12.50")`. The last returns none if that isn't a number.
+`Value.of_float(x)` or `Value.of_decimal("12.50")`.
+
+`of_decimal` takes an optional sign, digits with at most one point, and an optional exponent. It
+gives the same value as the number's JSON spelling, so `".50"` is `0.50`, `"+5"` and `"5."` are `5`,
+and `"007"` is `7`. A minus, the digits after the point and the exponent stay as written. It returns
+none for anything else:
+- `"NaN"` and `"Infinity"`, which a Postgres numeric may hold. `Value.of_float` takes those numbers.
+- Text with no digit before its exponent or in it, such as `""`, `"."`, `"-"`, `".e3"` or `"5e"`.
+- A second sign or point, a space, a comma or any other character, as in `"+-5"`, `" 5"` or `"1,5"`.
+- An exponent of over 15 digits, not counting its leading zeros.
 
 ## Keys
 - Each child appears once under its parent, in order of first appearance. Its key only has to be

@@ -25,7 +25,7 @@ Float is Equal
 
 pub fn Float.number(self) -> F64 { F64.from_bits(@bits) }
 
-// An exact number of any size, kept as it was written.
+// An exact number of any size, kept as JSON with all the places that it was written with.
 pub type Numeric { number: json.Number } where number.compare(number) is not none
 
 Numeric is Equal
@@ -40,11 +40,31 @@ pub fn Value.of_float(number: F64) -> Value {
   :float(Float { bits: if number.is_nan() { F64.nan().bits() } else { number.bits() } })
 }
 
-// Reads an exact number such as "-12.50". Returns none if it isn't written as a JSON number is.
+// Reads an exact number such as "-12.50", "+.5e3" or "007", and keeps it as JSON spells it. Returns
+// none for any other text, including "NaN" and "Infinity", or if the exponent has over 15 digits.
 pub fn Value.of_decimal(digits: Str) -> Value? {
-  number = try json.Number.of(digits)
+  number = try (json.Number.of(digits) else respell(digits))
   if number.compare(number) is none { return none }
   :decimal(Numeric { number })
+}
+
+const exponent_marks = ascii_set("eE")
+
+// Drops a plus, spare leading zeros and a point with no digits after it, and puts a 0 before a bare
+// point. The fraction and the exponent stay as they are, for `json.Number` to check.
+fn respell(written: Str) -> json.Number? {
+  minus = if written.starts_with("-") { "-" } else { "" }
+  unsigned = written.strip_prefix("-") else written.trim_prefix("+")
+  exponent_at = unsigned.bytes.find_in(exponent_marks) else unsigned.size
+  (whole, after_point) = unsigned[..exponent_at].cut('.')
+  fraction = after_point else ""
+  if whole.is_empty() and fraction.is_empty() { return none }
+  if not whole.bytes.all(byte => byte.is_digit()) { return none }
+
+  significant = whole.trim_start_chars("0")
+  units = if significant.is_empty() { "0" } else { significant }
+  point = if fraction.is_empty() { "" } else { "." }
+  json.Number.of("{minus}{units}{point}{fraction}{unsigned[exponent_at..]}")
 }
 
 // A value prints as it's written in JSON.
