@@ -1,6 +1,6 @@
 // Values that a database calls equal, or that print alike, but that are different values here.
 
-import rowfold { RowError, Shape, Stream, Value }
+import rowfold { Folder, RowError, Shape, Stream, Value }
 
 fn decimal(digits: Str) -> Value { Value.of_decimal(digits) else panic("not a number") }
 
@@ -49,4 +49,41 @@ test "a Stream refuses a key that ties with the current one, so that can't be sp
   expect stream.push([b]) fails :out_of_order(2, _, _)
   expect stream.push([a]) is none
   expect stream.finish()?.key == [a]
+}
+
+fn refusal(edit folder: Folder, row: [Value]) -> Text? {
+  folder.push(row) catch error { return "{error}" }
+  none
+}
+
+fn stream_refusal(edit stream: Stream, row: [Value]) -> Text? {
+  _ = stream.push(row) catch error { return "{error}" }
+  none
+}
+
+test "a child's two keys get their kinds where they would read the same" {
+  shape = Shape.keyed_by(["o"]).child("customer", Shape.keyed_by(["r", "c"]))
+  var folder = Folder.new(shape, ["o", "r", "c"])
+  folder.push([:int(1), :text("east"), :int(7)])
+  expect refusal(edit folder, [:int(1), :text("east"), Value.of_float(7.0)])
+    == `rows 1 and 2 give "customer" of parent [1] different keys: ["east", int 7] and ["east", float 7]`
+  expect refusal(edit folder, [:int(1), :text("west"), decimal("7")])
+    == `rows 1 and 3 give "customer" of parent [1] different keys: ["east", 7] and ["west", 7]`
+  folder.push([:int(2), :text("YWI="), :int(7)])
+  expect refusal(edit folder, [:int(2), :bytes([97, 98]), :int(7)])
+    == `rows 4 and 5 give "customer" of parent [2] different keys: [text "YWI=", 7] and [bytes "YWI=", 7]`
+}
+
+test "so do those of two parents, but not a taken parent's own key" {
+  var stream = Stream.new(Shape.keyed_by(["id"]), ["id"])
+  _ = stream.push([:int(1)])
+  expect stream_refusal(edit stream, [Value.of_float(1.0)])
+    == "row 2 is out of order: parent [float 1] can't follow [int 1]"
+  expect stream_refusal(edit stream, [decimal("1.0")])
+    == "row 3 is out of order: parent [1.0] can't follow [1]"
+  _ = stream.take_parent()
+  expect stream_refusal(edit stream, [:int(1)])
+    == "row 4 is out of order: parent [1] can't follow [1], which was already taken"
+  expect stream_refusal(edit stream, [decimal("1")])
+    == "row 5 is out of order: parent [decimal 1] can't follow [int 1]"
 }
