@@ -1,6 +1,6 @@
 // Values that a database calls equal, or that print alike, but that are different values here.
 
-import rowfold { Folder, RowError, Shape, Stream, Value }
+import rowfold { ChildConflict, Folder, RowError, Shape, Stream, Value }
 
 fn decimal(digits: Str) -> Value { Value.of_decimal(digits) else panic("not a number") }
 
@@ -86,4 +86,67 @@ test "so do those of two parents, but not a taken parent's own key" {
     == "row 4 is out of order: parent [1] can't follow [1], which was already taken"
   expect stream_refusal(edit stream, [decimal("1")])
     == "row 5 is out of order: parent [decimal 1] can't follow [int 1]"
+}
+
+// Values of every kind with the names of their kinds. Many print alike, or are a hair apart.
+fn lookalikes(number: Int, bytes: [u8]) -> List<(Text, Value)> {
+  float = F64(number)
+  moment = Moment.from_ms(number % 500_000_000_000_000)
+  var values: List<(Text, Value)> = [
+    ("null", :null),
+    ("bool", :bool(true)),
+    ("int", :int(number)),
+    ("decimal", decimal("{number}")),
+    ("decimal", decimal("{number}.0")),
+    ("bytes", :bytes(bytes)),
+    ("time", :time(moment)),
+    ("time", :time(moment + 1us)),
+  ]
+
+  next_float = F64.from_bits(float.bits() + 1)
+  for each_float in [float, -float, next_float, F64.nan(), F64.infinity()] {
+    value = Value.of_float(each_float)
+    values.push(("float", value))
+    if Value.of_decimal("{value}") is some(printed) { values.push(("decimal", printed)) }
+  }
+
+  values + values.map(((_, value)) => ("text", Value.text("{value}".trim_chars(`"`))))
+}
+
+// How the two messages that set keys side by side show `a` and `b`.
+fn shown(a: List<Value>, b: List<Value>) -> (Text, Text) {
+  conflict = ChildConflict { path: ["c"], keys: [], first_row: 1, first_key: a, row: 2, key: b }
+  keys = "{conflict}".cut_text("different keys: ").1 else panic("it has no keys")
+  (left, right) = keys.cut_text("] and [")
+  sides = ("{left}]", "[{right else panic("it has only one key")}")
+  expect "{RowError.out_of_order(2, a, b)}"
+    == "row 2 is out of order: parent {sides.0} can't follow {sides.1}"
+  sides
+}
+
+test "two different keys never read the same, and get kinds only if they would" (
+  number: Int,
+  bytes: List<u8>,
+) {
+  values = lookalikes(each(number, 0), bytes)
+  for (a_kind, a) in values {
+    for (b_kind, b) in values {
+      if a == b { continue }
+      (left, right) = shown([a, :null, b], [b, :null, a])
+      expect left != right
+      if "{a}" == "{b}" {
+        expect left == "[{a_kind} {a}, null, {b_kind} {b}]"
+        expect right == "[{b_kind} {b}, null, {a_kind} {a}]"
+      } else {
+        expect (left, right) == ("[{a}, null, {b}]", "[{b}, null, {a}]")
+      }
+    }
+  }
+}
+
+test "long keys that differ only at their ends don't read the same" {
+  (start, text) = (List.filled(2000, Value.int(1)), "a".repeat(100_000))
+  (a, b) = each((Value.int(7), decimal("7")), (Value.text(text + "b"), Value.text(text + "c")))
+  (left, right) = shown(start + [a], start + [b])
+  expect left != right
 }
