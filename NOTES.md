@@ -28,6 +28,7 @@
 15. If a child has key columns that no level above has in its key, it never appears for a row in
     which those are all null.
 16. A decimal keeps its exact size and its digits after the point, and is always valid JSON.
+17. Two different keys that a message sets side by side never read the same.
 
 ## Other rules that a user would notice
 - A child's key identifies it only under its own parent. So product 7 can be "nut" in one order and

@@ -168,6 +168,10 @@ first of those to leave out. A RowError refuses one row, and gives its number, c
 | `:null_parent_key` | The top-level key is all null |
 | `:wrong_width` | The row doesn't have one value for each column |
 
+The messages of `:different_child` and `:out_of_order` set two keys side by side. If those differ
+but would read the same, each value that differs gets its kind, as in `["east", int 7]` and
+`["east", float 7]`. The kinds are int, float, decimal, text, bytes and time.
+
 A refused row adds nothing, so with a Folder or a Stream you can catch the error and go on, as you
 would to list every row that has a conflict. But after `:out_of_order`, a parent that you were
 already given may be missing that row's children.

@@ -49,7 +49,8 @@ RowError is Shown {
       :different_child(conflict) => conflict.text()
       :out_of_order(row, key, previous) => {
         reason = if key == previous { ", which was already taken" } else { "" }
-        "row {row} is out of order: parent {key} can't follow {previous}{reason}"
+        (refused, current) = side_by_side(key, previous)
+        "row {row} is out of order: parent {refused} can't follow {current}{reason}"
       }
     }
   }
@@ -65,8 +66,36 @@ Conflict is Shown {
 ChildConflict is Shown {
   fn text(self) -> Text {
     child = describe_child(@path, @keys)
-    "rows {@first_row} and {@row} give {child} different keys: {@first_key} and {@key}"
+    (first_key, key) = side_by_side(@first_key, @key)
+    "rows {@first_row} and {@row} give {child} different keys: {first_key} and {key}"
   }
+}
+
+// Writes two keys for one message. If they would read the same, as the int 7 and the float 7.0 do,
+// each value that differs gets its kind. That's enough, since no two of one kind print alike.
+fn side_by_side(a: [Value], b: [Value]) -> (Text, Text) {
+  (left, right) = ("{a}", "{b}")
+  if left == right { (with_kinds(a, b), with_kinds(b, a)) } else { (left, right) }
+}
+
+fn with_kinds(key: [Value], other: [Value]) -> Text {
+  var values = List<Text>()
+  for column, value in key {
+    values.push(if value == other[column] { "{value}" } else { "{kind_of(value)} {value}" })
+  }
+
+  "[{values.join(", ")}]"
+}
+
+table kind_of(value: Value) -> Str {
+  :null       => "null"
+  :bool(_)    => "bool"
+  :int(_)     => "int"
+  :float(_)   => "float"
+  :decimal(_) => "decimal"
+  :text(_)    => "text"
+  :bytes(_)   => "bytes"
+  :time(_)    => "time"
 }
 
 fn describe(path: [Text], keys: [List<Value>]) -> Text {
