@@ -186,8 +186,9 @@ src/proved.stet has the claims about a whole stream.
 - **No invented children.** If a child has key columns that no level above has in its key, it never
   comes from a row in which those are all null. That holds for every kind, at any depth, and in a
   Stream too.
-- **Single children.** A single child is the one that all of its parent's rows name, or is absent in
-  them all. A required one is never absent. That holds at any depth, and in a Stream too.
+- **Single children.** A `child` or a `required_child` is the one that all of its parent's rows
+  name, or is absent in them all. A required one is never absent. That holds at any depth, and in a
+  Stream too. A `list` or a `value_list` is never held to one child.
 - **Lists of values.** `value_list` gives exactly one entry for each key that isn't all null, in
   order of first appearance. It's the value that all the rows with that key have.
 - **Refused shapes.** A shape is refused exactly when a level has no key columns, uses a name twice,
@@ -218,8 +219,6 @@ src/proved.stet has the claims about a whole stream.
 **Where the proofs stop**
 - They cover the rows that were accepted. A parent that comes in one piece still lacks whatever its
   refused rows had, such as those that arrived after you took it.
-- They take it on trust that `child` and `required_child` are treated as single children, and that
-  `list` and `value_list` aren't. That's only tested.
 - If a top-level key column holds decimals, the proofs about `ascending` and `descending` assume
   that decimals compare consistently with each other, and with any ints or floats in that column.
   That's only tested.
@@ -241,7 +240,8 @@ that an entry in a list of values has one field, and the indexes in an error's m
 
 The tests compare both ways of folding with a plain model on generated shapes and rows. For lists of
 records, they also compare them with SQLite's own nesting of a real join, and with the tables that
-long joins were made from.
+long joins were made from. slow/single_kinds.sh checks that a slip about which kinds of child are
+single fails a proof.
 
 A row costs one hash lookup for each level. test/large.stet and test/large_kinds.stet fold joins of
 1.2 million rows, in 0.2 to 2 seconds each.

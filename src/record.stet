@@ -63,7 +63,8 @@ pub fn Record.list(self, name: Str) -> [Record]? {
 // child.
 pub fn Record.child(self, name: Str) -> read Record?? {
   from self
-  claim (result is none) == not @names.lists.any(list => list.name == name and list.kind.is_single)
+  claim (result is none)
+    == not @names.lists.any(list => list.name == name and list.kind is :optional | :required)
   claim if result is some(child) {
     any at, list in @names.lists { list.name == name and child == @lists[at].first() }
   }

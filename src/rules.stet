@@ -1,5 +1,8 @@
 // The rules of SPEC.md and NOTES.md as definitions for claims. They speak only of what a caller
 // has: a shape, the columns' names, rows and records. None of them is compiled.
+//
+// They name the kinds of child that are single. If they read the code's `is_single`, a slip in that
+// would change the rules to match.
 
 import ./record { Record }
 import ./row_error { RowError }
@@ -62,7 +65,8 @@ pub spec fn have_single_children(
 
 spec fn has_single_child(list: ChildList, columns: [Str], rows: [Row], children: [Record]) -> Bool {
   (list.kind is not :required or children.size == 1)
-    and (not list.kind.is_single or is_only_child(children, rows, list.shape.key_columns(columns)))
+    and (list.kind is :objects | :values
+      or is_only_child(children, rows, list.shape.key_columns(columns)))
 }
 
 spec fn is_only_child(children: [Record], rows: [Row], key_columns: [Int]) -> Bool {
@@ -163,7 +167,7 @@ internal spec fn name_two_children(
   a: [Value],
   b: [Value],
 ) -> Bool {
-  list.kind.is_single
+  list.kind is :optional | :required
     and cells(a, list.shape.key_columns(columns)) != cells(b, list.shape.key_columns(columns))
 }
 
@@ -377,7 +381,7 @@ pub proof fn fold_has_single_children(
     own_rows = rows_with(rows, shape.key_columns(columns), record.key)
     own_rows_agree(shape, columns, rows, record.key, at)
     fold_has_single_children(list.shape, columns, own_rows, record.lists[at])
-    if list.kind.is_single {
+    if list.kind is :optional | :required {
       one_key_is_one_child(own_rows, list.shape.key_columns(columns), record.lists[at])
     }
   }
