@@ -318,6 +318,8 @@ pub proof fn fold_is_real(
 
   key_columns = shape.key_columns(columns)
   own_key = shape.own_key_columns(columns, above)
+
+  // A level's own key columns are none or all of its key, and no record's whole key is null.
   prove own_key.is_empty() or own_key == key_columns
   first_keys_are_the_keys(rows, key_columns)
   prove every record in records {
@@ -408,10 +410,6 @@ proof fn own_rows_agree(shape: Shape, columns: [Str], rows: [Row], key: List<Val
 
   prove every a in own_rows {
     every b in own_rows { not disagree(shape, columns, a, b) }
-  }
-
-  prove every a in own_rows {
-    every b in own_rows { not disagree(list.shape, columns, a, b) }
   }
 }
 
