@@ -117,7 +117,7 @@ gives the same value as the number's JSON spelling, so `".50"` is `0.50`, `"+5"`
 and `"007"` is `7`. A minus, the digits after the point and the exponent stay as written. It returns
 none for anything else:
 - `"NaN"` and `"Infinity"`, which a Postgres numeric may hold. `Value.of_float` takes those numbers.
-- Text with no digit before its exponent or in it, such as `""`, `"."`, `"-"`, `".e3"` or `"5e"`.
+- A number or an exponent with no digits, as in `""`, `"."`, `"-"`, `".e3"` or `"5e"`.
 - A second sign or point, a space, a comma or any other character, as in `"+-5"`, `" 5"` or `"1,5"`.
 - An exponent of over 15 digits, not counting its leading zeros.
 
@@ -131,7 +131,8 @@ none for anything else:
   siblings may share key columns.
 - **A column that's only a field above isn't noticed.** If an order is keyed by `o` and has the
   field `shop`, items keyed by `shop` and `line` are accepted, and an order with none gets a blank
-  one. Key them by `line` alone.
+  one. Key them by `line` alone. A column that siblings share can do the same, in a row where one of
+  them fills it and the other is absent.
 - All the rows of one object must give its single child the same key, and one that's all null
   differs from any other. Nothing is required under an absent object.
 - A list of values follows the rules of any list. So two payments of 500 are `[500,500]` if it's
@@ -157,7 +158,7 @@ none for anything else:
 A ShapeError comes before any row is read: `:unknown_column`, `:ambiguous_column`, `:repeated_name`
 or `:empty_key`. If the shape has none of those faults, it may be `:repeated_key_column`. That has
 the path to the first child whose key mixes its own columns with key columns from above, and the
-first of those to leave out. A RowError refuses one row, and gives its number, counting from 1:
+first such column from above. A RowError refuses one row, and gives its number, counting from 1:
 
 | Case | When |
 |-|-|
@@ -219,6 +220,8 @@ src/proved.stet has the claims about a whole stream.
 **Where the proofs stop**
 - They cover the rows that were accepted. A parent that comes in one piece still lacks whatever its
   refused rows had, such as those that arrived after you took it.
+- They go by the keys that you give. A child can still be blank if its key has a column that
+  something else fills, such as a field above it or a sibling's key.
 - If a top-level key column holds decimals, the proofs about `ascending` and `descending` assume
   that decimals compare consistently with each other, and with any ints or floats in that column.
   That's only tested.
