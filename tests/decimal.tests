@@ -29,6 +29,12 @@ test "anything else is refused" {
   expect Value.of_decimal(each("", ".", "-", "+", "+-5", ".e3", " 5", "1,5")) is none
   expect Value.of_decimal(each("NaN", "Infinity", "1e9999999999999999", "+.5e9999999999999999"))
     is none
+  expect Value.of_decimal(each("1e1000000000000000", "1.2.3", "5e+")) is none
+}
+
+test "an exponent may have 15 digits besides its leading zeros, and is written as it was given" {
+  digits = each("1e999999999999999", "-1E-999999999999999", "1e0000000000000000001")
+  expect "{decimal(digits)}" == digits
 }
 
 fn digits_of(bytes: [u8]) -> Text { bytes.map(byte => "{byte % 10}").join("") }

@@ -61,3 +61,19 @@ test "every kind of value can be decoded into a type of the user's" (
 test "a value prints as its JSON, even if it isn't finite" {
   expect "{Value.text("a\n")} {Value.null} {Value.of_float(F64.nan())}" == `"a\n" null "NaN"`
 }
+
+test "times at the ends of four-digit years, bytes and odd floats are written as fields" {
+  (value, written) = each(
+    (Value.time(Moment.from_ms(253_402_300_799_999)), `"9999-12-31T23:59:59.999Z"`),
+    (Value.time(Moment.from_ms(253_402_300_800_000)), `"+010000-01-01T00:00:00.000Z"`),
+    (Value.time(Moment.from_ms(-62_167_219_200_001)), `"-000001-12-31T23:59:59.999Z"`),
+    (Value.bytes([255, 1]), `"/wE="`),
+    (Value.bytes([]), `""`),
+    (Value.of_float(-F64.infinity()), `"-Infinity"`),
+    (Value.of_float(-0.0), `-0.0`),
+    (Value.of_float(7.0), `7`),
+  )
+
+  shape = Shape.keyed_by(["id"]).field("x")
+  expect json_of(shape, ["id", "x"], [[:int(1), value]]) == `{"x":` + written + `}`
+}

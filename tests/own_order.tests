@@ -72,6 +72,34 @@ test "names that tie are two parents to fold" {
   ]
 }
 
+// This goes round in a circle: "9" is before "10", which is before "1a", which is before "9".
+fn as_numbers_or_bytes(a: [Value], b: [Value]) -> Bool {
+  (:text(left), :text(right)) = (a[0], b[0]) else panic("the keys are texts")
+  if left.to_int() is some(x) and right.to_int() is some(y) { x < y } else { left < right }
+}
+
+test "an order that goes round in a circle splits a parent that fold keeps whole" {
+  listed = Shape.keyed_by(["k"]).field("k").value_list("items", column: "i")
+  given: List<List<Value>> = [
+    [:text("9"), :int(1)],
+    [:text("10"), :int(2)],
+    [:text("1a"), :int(3)],
+    [:text("9"), :int(4)],
+  ]
+
+  var stream = Stream.new(listed, columns, as_numbers_or_bytes)
+  expect push(edit stream, given[0]) == ""
+  expect push(edit stream, given[1]) == `{"k":"9","items":[1]}`
+  expect push(edit stream, given[2]) == `{"k":"10","items":[2]}`
+  expect push(edit stream, given[3]) == `{"k":"1a","items":[3]}`
+  expect stream.finish()?.json() == `{"k":"9","items":[4]}`
+
+  parents = rowfold.fold(listed, columns, given)
+  var out = "["
+  parents[0].write_json(edit out)
+  expect parents.size == 3 and out == `[{"k":"9","items":[1,4]}`
+}
+
 // With so few keys and ranks, rows often tie or go back to an earlier parent.
 type Key = Int where 0 <= it <= 3
 type Rank = Int where 0 <= it <= 2

@@ -98,3 +98,17 @@ test "the message gives the way to the child" {
   expect "{RowError.missing_child(6, ["items", "product"], rows(["3", "12"]))}"
     == `row 6 lacks the required "product" of parent [3], items [12]`
 }
+
+test "a required child that's keyed by part of its parent's key is missing where that is null" {
+  store = Shape.keyed_by(["shop"]).field("name")
+  by_shop = Shape.keyed_by(["shop", "o"]).field("o").required_child("store", store)
+  var folder = Folder.new(by_shop, ["shop", "o", "name"])
+  folder.push(row("5 1 North"))
+  expect folder.push(row("- 2 North")) fails lacking
+    and "{lacking}" == `row 2 lacks the required "store" of parent [null, 2]`
+  folder.push(row("5 - South"))
+  expect folder.push(row("5 1 South")) fails conflict
+    and "{conflict}" == `rows 1 and 4 disagree about "name" of parent [5, 1], store [5]`
+  expect json_of_each(folder.finish())
+    == [`{"o":1,"store":{"name":"North"}}`, `{"o":null,"store":{"name":"South"}}`]
+}

@@ -46,6 +46,21 @@ test "a message about a shape is the same whatever the kinds of its children" {
   expect refusal(with_child(keyed("o"), outer, "a", level), ["o"]) == message
 }
 
+test "a level's faults come in the order key, names, key columns, fields and then children" {
+  columns: List<Str> = ["o", "d", "d"]
+  keyless = Shape.keyed_by([])
+  expect refusal(keyless.field("a", column: "x").field("a", column: "x"), columns)
+    == "the top level has no key columns"
+  expect refusal(keyed("y").field("a", column: "x").field("a", column: "x"), columns)
+    == `the top level has two fields or children named "a"`
+  expect refusal(keyed("d").field("a", column: "x").list("c", keyless), columns)
+    == `the rows have more than one column named "d"`
+  expect refusal(keyed("o").field("a", column: "x").list("c", keyless), columns)
+    == `the rows have no column named "x"`
+  expect refusal(keyed("o").field("a", column: "o").list("c", keyless), columns)
+    == `the child "c" has no key columns`
+}
+
 const shop_columns: [Str] = ["shop", "o", "line", "sku", "c", "name"]
 
 fn shop_order(item_key: [Str], customer_key: [Str]) -> Shape {
@@ -102,4 +117,13 @@ test "a column that's only a field above may be in a child's key" {
   shape = keyed("o").field("shop").list("items", Shape.keyed_by(["shop", "line"]).field("sku"))
   expect json_of_each(rowfold.fold(shape, shop_columns, rows(["5 2 - - - -"])))
     == [`{"shop":5,"items":[{"sku":null}]}`]
+}
+
+test "a key column that siblings share gives a blank child where only one of them is there" {
+  shape = keyed("o")
+    .list("items", Shape.keyed_by(["w", "i"]).field("i"))
+    .list("packs", Shape.keyed_by(["w", "p"]).field("p"))
+
+  expect json_of_each(rowfold.fold(shape, ["o", "w", "i", "p"], rows(["1 3 - 20"])))
+    == [`{"items":[{"i":null}],"packs":[{"p":20}]}`]
 }

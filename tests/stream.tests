@@ -30,6 +30,19 @@ test "a parent that is out of order is refused, whether or not it has been seen"
     == "row 4 is out of order: parent [2] can't follow [3]"
 }
 
+test "one stray high key makes a stream refuse the rows after it, until they reach that key" {
+  shape = Shape.keyed_by(["o"]).field("o").value_list("items", column: "i")
+  var stream = Stream.new(shape, ["o", "i"])
+  expect stream.push(row("1 10")) is none
+  expect stream.push(row("99 5"))?.json() == `{"o":1,"items":[10]}`
+  expect stream.push(row("1 11")) fails :out_of_order(3, _, _)
+  expect stream.push(row("2 12")) fails error
+    and "{error}" == "row 4 is out of order: parent [2] can't follow [99]"
+  expect stream.push(row("99 6")) is none
+  expect stream.push(row("100 13"))?.json() == `{"o":99,"items":[5,6]}`
+  expect stream.finish()?.json() == `{"o":100,"items":[13]}`
+}
+
 test "a refused row doesn't end the parent, and rows are numbered across parents" {
   var stream = Stream.new(order_shape(), order_columns)
   _ = push(edit stream, "1 ann - - - -")
