@@ -12,7 +12,7 @@ cp -R package.stet rowfold.stet src proofs "$copy"
 (cd "$copy" && stet prove > report 2>&1) || { cat "$copy/report"; exit 1; }
 
 status=0
-for slip in objects:true values:true optional:false required:false; do
+for slip in list:true value_list:true child:false required_child:false; do
   kind=${slip%:*}
   sed -E "s/^(  $kind +\| )(true|false)\$/\1${slip#*:}/" src/shape.stet > "$copy/src/shape.stet"
   (cd "$copy" && stet prove > report 2>&1) || true

@@ -121,9 +121,9 @@ proof fn disagreement_reaches_the_top(
   require find(levels, tables, row, index) is not none
   require find(levels, tables, earlier, index) == find(levels, tables, row, index)
   require cells(earlier, levels[index].field_columns) != cells(row, levels[index].field_columns)
-    or any list in levels[index].shape.lists {
-      rules.name_two_children(list, columns, earlier, row)
-        or rules.disagree(list.shape, columns, earlier, row)
+    or any slot in levels[index].shape.slots {
+      rules.name_two_children(slot, columns, earlier, row)
+        or rules.disagree(slot.shape, columns, earlier, row)
     }
 
   decreases index

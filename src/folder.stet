@@ -111,7 +111,7 @@ internal fn Folder.admit(edit self, row: [Value]) fails RowError {
   proof lack_is_at_a_level(@levels, @columns, row)
   if not @has_singles { return }
   for index, level in @levels {
-    if level.kind is :required
+    if level.kind is :required_child
         and is_all_null(row, level.key_columns)
         and has_parent(@levels, row, index) {
       (path, keys) = way_to(@levels, row, index)
@@ -363,7 +363,7 @@ fn way_to(levels: [Level], row: [Value], index: Size) -> (List<Text>, List<List<
     decreases at
 
     at = above.level
-    path.push(levels[at].names.lists[above.list].name)
+    path.push(levels[at].names.slots[above.slot].name)
     keys.push(pick(row, levels[at].key_columns))
   }
 
@@ -427,7 +427,7 @@ internal fn Folder.take_records(edit self) -> List<Record> {
     above = @levels[index].parent else never  // Only the first level has no parent.
     spec before = records
     children = replace(edit records[index], [])
-    adopt(edit records[above.level], above.list, children, parents[index])
+    adopt(edit records[above.level], above.slot, children, parents[index])
     proof adopting_nests(@levels, old @tables, index, before, records)
   }
 
@@ -452,15 +452,15 @@ fn into_records(take table: Table, level: Level) -> List<Record> {
   records
 }
 
-// Moves each child into a list of its parent, whose position `parent_of` gives.
-fn adopt(edit parents: List<Record>, list: Size, take children: List<Record>, parent_of: [Size]) {
+// Moves each child into a slot of its parent, whose position `parent_of` gives.
+fn adopt(edit parents: List<Record>, slot: Size, take children: List<Record>, parent_of: [Size]) {
   proved require parent_of.size == children.size, are_within(parent_of, parents.size)
-  proved require every parent in parents { list < parent.lists.size }
-  claim have_adopted(old parents, parents, list, old children, parent_of)
+  proved require every parent in parents { slot < parent.lists.size }
+  claim have_adopted(old parents, parents, slot, old children, parent_of)
 
   for index, child in take children {
-    invariant have_adopted(old parents, parents, list, old children, parent_of[..index])
+    invariant have_adopted(old parents, parents, slot, old children, parent_of[..index])
 
-    parents[parent_of[index]].add_child(list, child)
+    parents[parent_of[index]].add_child(slot, child)
   }
 }

@@ -218,8 +218,8 @@ proof fn children_are_fold(
   prove keys_of(records) == keys_under(tables[index], parent)
   prove every at, record in records {
     own_rows = rows_with(under, shape.key_columns(columns), record.key)
-    is_filled_from(shape, columns, own_rows, record) and every list_at, list in shape.lists {
-      is_fold(list.shape, columns, own_rows, record.lists[list_at])
+    is_filled_from(shape, columns, own_rows, record) and every slot_at, slot in shape.slots {
+      is_fold(slot.shape, columns, own_rows, record.lists[slot_at])
     }
   } by {
     own_rows_are_found_there(levels, tables, rows, index, places[at])
@@ -308,17 +308,17 @@ proof fn record_is_fold(
 
   spec own_rows = rows_at(levels, tables, rows, index, place)
   claim is_filled_from(levels[index].shape, columns, own_rows, record)
-  claim every at, list in levels[index].shape.lists {
-    is_fold(list.shape, columns, own_rows, record.lists[at])
+  claim every at, slot in levels[index].shape.slots {
+    is_fold(slot.shape, columns, own_rows, record.lists[at])
   }
 
   prove every below, level in levels {
     if level.parent is some(above) and above.level == index {
-      is_fold(level.shape, columns, own_rows, record.lists[above.list])
+      is_fold(level.shape, columns, own_rows, record.lists[above.slot])
     }
   } by {
     if level.parent is some(above) and above.level == index {
-      children_are_fold(levels, tables, columns, rows, below, place, record.lists[above.list])
+      children_are_fold(levels, tables, columns, rows, below, place, record.lists[above.slot])
     }
   }
 }

@@ -14,13 +14,13 @@ spec fn places_under(parent_of: [Size], parent: Int) -> [Int] {
   if last == parent { earlier + [parent_of.size - 1] } else { earlier }
 }
 
-// Whether a record is the object at `place`, leaving aside what's in its lists.
+// Whether a record is the object at `place`, leaving aside what's in its slots.
 spec fn is_object(record: Record, table: Table, place: Int, level: Level) -> Bool {
   0 <= place < table.size
     and record.key == table.key_at(place).key
     and record.values == table.value_at(place).values
     and record.names == level.names
-    and record.lists.size == level.names.lists.size
+    and record.lists.size == level.names.slots.size
 }
 
 // Whether a record is the object at `place` in the table of level `index`, with all its children.
@@ -37,7 +37,7 @@ spec fn is_nested(
   is_object(record, tables[index], place, levels[index]) and every below in index + 1..levels.size {
     if levels[below].parent is some(above) and above.level == index {
       places = places_under(parents_in(tables[below]), place)
-      record.lists.get(above.list) is some(children)
+      record.lists.get(above.slot) is some(children)
         and children.size == places.size
         and every at in 0..places.size {
           is_nested(levels, tables, below, places[at], children[at])
@@ -54,11 +54,12 @@ spec fn are_nested(levels: [Level], tables: [Table], index: Int, records: [Recor
 
 spec fn are_childless(records: [Record], table: Table, level: Level) -> Bool {
   records.size == table.size and every place, record in records {
-    is_object(record, table, place, level) and every list in record.lists { list.is_empty() }
+    is_object(record, table, place, level)
+      and every children in record.lists { children.is_empty() }
   }
 }
 
-// Like `is_nested`, but the lists that the levels before `from` fill are still empty.
+// Like `is_nested`, but the slots that the levels before `from` fill are still empty.
 spec fn is_nested_from(
   levels: [Level],
   tables: [Table],
@@ -71,7 +72,7 @@ spec fn is_nested_from(
   is_object(record, tables[index], place, levels[index]) and every below in index + 1..levels.size {
     if levels[below].parent is some(above) and above.level == index {
       places = places_under(parents_in(tables[below]), place)
-      record.lists.get(above.list) is some(children)
+      record.lists.get(above.slot) is some(children)
         and if below < from {
           children.is_empty()
         } else {
@@ -97,11 +98,11 @@ spec fn are_nested_from(
     }
 }
 
-// Whether each parent got its own children, in order, at the end of one list, and nothing else.
+// Whether each parent got its own children, in order, at the end of one slot, and nothing else.
 spec fn have_adopted(
   before: [Record],
   after: [Record],
-  list: Int,
+  slot: Int,
   children: [Record],
   parent_of: [Size],
 ) -> Bool {
@@ -109,7 +110,7 @@ spec fn have_adopted(
     has_adopted(
       before[place],
       after[place],
-      list,
+      slot,
       children_at(children, places_under(parent_of, place)),
     )
   }
@@ -121,7 +122,7 @@ spec fn children_at(children: [Record], places: [Int]) -> [Record] {
   places.map(place => children[place])
 }
 
-spec fn has_adopted(before: Record, after: Record, list: Int, children: [Record]) -> Bool {
+spec fn has_adopted(before: Record, after: Record, slot: Int, children: [Record]) -> Bool {
   after.key == before.key
     and after.values == before.values
     and after.names == before.names
@@ -129,7 +130,7 @@ spec fn has_adopted(before: Record, after: Record, list: Int, children: [Record]
     and every at in 0..after.lists.size {
       identical(
         after.lists[at],
-        if at == list { before.lists[at] + children } else { before.lists[at] },
+        if at == slot { before.lists[at] + children } else { before.lists[at] },
       )
     }
 }
@@ -146,7 +147,7 @@ proof fn adopting_nests(
   require every at in 0..=index { are_nested_from(levels, tables, at, before[at], index + 1) }
   require levels[index].parent is some(above) and every at in 0..index {
     if at == above.level {
-      have_adopted(before[at], after[at], above.list, before[index], parents_in(tables[index]))
+      have_adopted(before[at], after[at], above.slot, before[index], parents_in(tables[index]))
     } else {
       identical(after[at], before[at])
     }

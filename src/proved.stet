@@ -25,7 +25,7 @@ pub proof fn no_child_is_invented(shape: Shape, columns: [Str], rows: [Row], rec
 }
 
 // A list of values has exactly one entry for each child's key, and that's the value in each of the
-// child's rows. `is_fold` holds of each list of records in a result, so this does at any depth.
+// child's rows. `is_fold` holds of the children in each slot, so this does at any depth.
 pub proof fn value_list_has_each_child_once(
   shape: Shape,
   columns: [Str],
@@ -35,31 +35,31 @@ pub proof fn value_list_has_each_child_once(
   at: Int,
 ) {
   require shape.fits(columns), is_fold(shape, columns, rows, records), records.has(record)
-  require 0 <= at < shape.lists.size, shape.lists[at].kind is :values
+  require 0 <= at < shape.slots.size, shape.slots[at].kind is :value_list
 
-  spec list = shape.lists[at]
+  spec slot = shape.slots[at]
   spec own_rows = rules.rows_with(rows, shape.key_columns(columns), record.key)
-  spec key_columns = list.shape.key_columns(columns)
+  spec key_columns = slot.shape.key_columns(columns)
   spec keys = rules.first_keys(own_rows, key_columns)
   claim has_no_repeats(keys)
   claim every row in own_rows {
     rules.all_null(row, key_columns) or keys.has(cells(row, key_columns))
   }
 
-  claim if record.value_list(list.name) returns found {
+  claim if record.value_list(slot.name) returns found {
     found is some(values) and values.size == keys.size and every place, key in keys {
       every row in rules.rows_with(own_rows, key_columns, key) {
-        cells(row, list.shape.field_columns(columns)) == [values[place]]
+        cells(row, slot.shape.field_columns(columns)) == [values[place]]
       }
     }
   }
 
   rules.first_keys_are_the_keys(own_rows, key_columns)
-  prove record.names.lists == shape.labels()
-    and is_fold(list.shape, columns, own_rows, record.lists[at])
-  prove record.names.lists[at].name == list.name and record.names.lists[at].kind is :values
-  shapes.names_one_list(shape, columns, at)
-  prove every other, label in record.names.lists { other == at or label.name != list.name }
+  prove record.names.slots == shape.labels()
+    and is_fold(slot.shape, columns, own_rows, record.lists[at])
+  prove record.names.slots[at].name == slot.name and record.names.slots[at].kind is :value_list
+  shapes.names_one_slot(shape, columns, at)
+  prove every other, label in record.names.slots { other == at or label.name != slot.name }
 }
 
 // A join's repeats do no harm: an accepted row may come again, and the second time it adds nothing.

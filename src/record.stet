@@ -6,16 +6,16 @@ import json
 import ./shape { Label, Names }
 import ./value { Value }
 
-// An object, with its fields and its lists of children. `values` and `lists` are in the order that
-// the shape named them. `lists` has children of every kind: a single child is a list of one record
-// or none, and in a list of values, each value is the only field of a record.
+// An object, with its fields and its children. `values` and `lists` are in the order that the shape
+// named them. `lists` has the children in each slot, whatever its kind: a single child is one
+// record or none, and in a list of values, each value is the only field of a record.
 pub type Record {
   internal readonly names: Frozen<Names>,
   pub readonly key: List<Value>,
   pub readonly values: List<Value>,
   pub readonly lists: List<List<Record>>,
 }
-  claim @values.size == @names.fields.size and @lists.size == @names.lists.size
+  claim @values.size == @names.fields.size and @lists.size == @names.slots.size
 
 Record is Equal
 
@@ -27,13 +27,13 @@ internal fn Record.childless(
 ) -> Record {
   proved require values.size == names.fields.size
 
-  Record { names, key, values, lists: List.filled(names.lists.size, List<Record>()) }
+  Record { names, key, values, lists: List.filled(names.slots.size, List<Record>()) }
 }
 
-internal fn Record.add_child(edit self, list: Size, take child: Record) {
-  proved require list < @lists.size
+internal fn Record.add_child(edit self, slot: Size, take child: Record) {
+  proved require slot < @lists.size
 
-  @lists[list].push(child)
+  @lists[slot].push(child)
 }
 
 // Returns a field's value, which may be null, or none if the shape has no such field.
@@ -51,12 +51,12 @@ pub fn Record.field(self, name: Str) -> read Value? {
 pub fn Record.list(self, name: Str) -> [Record]? {
   from self
   claim (result is none)
-    == not @names.lists.any(list => list.name == name and list.kind is :objects)
+    == not @names.slots.any(label => label.name == name and label.kind is :list)
   claim if result is some(children) {
-    any at, list in @names.lists { list.name == name and children == @lists[at] }
+    any at, label in @names.slots { label.name == name and children == @lists[at] }
   }
 
-  @lists[try @names.lists.find_where(list => list.name == name and list.kind is :objects)][..]
+  @lists[try @names.slots.find_where(label => label.name == name and label.kind is :list)][..]
 }
 
 // Returns a single child. That's `some(none)` if it's absent, and none if the shape has no such
@@ -64,28 +64,28 @@ pub fn Record.list(self, name: Str) -> [Record]? {
 pub fn Record.child(self, name: Str) -> read Record?? {
   from self
   claim (result is none)
-    == not @names.lists.any(list => list.name == name and list.kind is :optional | :required)
+    == not @names.slots.any(label => label.name == name and label.kind is :child | :required_child)
   claim if result is some(child) {
-    any at, list in @names.lists { list.name == name and child == @lists[at].first() }
+    any at, label in @names.slots { label.name == name and child == @lists[at].first() }
   }
 
-  some(
-    @lists[try @names.lists.find_where(list => list.name == name and list.kind.is_single)].first()
-  )
+  at = try @names.slots.find_where(label => label.name == name and label.kind.is_single)
+  some(@lists[at].first())
 }
 
 // Returns a list of plain values, which may be empty, or none if the shape has no such list.
 pub fn Record.value_list(self, name: Str) -> List<Value>? {
-  claim (result is none) == not @names.lists.any(list => list.name == name and list.kind is :values)
+  claim (result is none)
+    == not @names.slots.any(label => label.name == name and label.kind is :value_list)
   claim if result is some(values) {
-    any at, list in @names.lists {
-      list.name == name
+    any at, label in @names.slots {
+      label.name == name
         and values.size == @lists[at].size
         and every place, entry in @lists[at] { entry.values == [values[place]] }
     }
   }
 
-  at = try @names.lists.find_where(list => list.name == name and list.kind is :values)
+  at = try @names.slots.find_where(label => label.name == name and label.kind is :value_list)
   @lists[at].map(entry => entry.only_value())
 }
 
@@ -110,7 +110,7 @@ pub fn Record.write_json(self, edit out: Text) {
   }
 
   for index, children in @lists {
-    Label { name, kind } = @names.lists[index]
+    Label { name, kind } = @names.slots[index]
     begin_member(name, @values.size + index, edit out)
     if kind.is_single {
       if children.first() is some(child) { child.write_json(edit out) } else { out.add("null") }
@@ -120,7 +120,7 @@ pub fn Record.write_json(self, edit out: Text) {
     out.push('[')
     for position, child in children {
       if position > 0 { out.push(',') }
-      if kind is :values {
+      if kind is :value_list {
         child.only_value().write_json(edit out)
       } else {
         child.write_json(edit out)

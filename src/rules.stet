@@ -1,31 +1,31 @@
 // The rules of SPEC.md and NOTES.md as definitions for claims. They speak only of what a caller
 // has: a shape, the columns' names, rows and records. None of them is compiled.
 //
-// They name the kinds of child that are single. If they read the code's `is_single`, a slip in that
+// They name the kinds of slot that are single. If they read the code's `is_single`, a slip in that
 // would change the rules to match.
 
 import ./record { Record }
 import ./row_error { RowError }
-import ./shape { ChildList, Shape, has_no_repeats }
+import ./shape { Shape, Slot, has_no_repeats }
 import ./value { Value }
 
 pub type Row = List<Value>
 
 // Whether `records` is what these rows fold into. There's one record for each key, in order of
-// first appearance. It has the values that every row with its key has, and each of its lists is
+// first appearance. It has the values that every row with its key has, and each of its slots has
 // what just those rows fold into.
 pub spec fn is_fold(shape: Shape, columns: [Str], rows: [Row], records: [Record]) -> Bool {
   keys_of(records) == first_keys(rows, shape.key_columns(columns)) and every record in records {
     own_rows = rows_with(rows, shape.key_columns(columns), record.key)
     is_filled_from(shape, columns, own_rows, record)
-      and every at, list in shape.lists { is_fold(list.shape, columns, own_rows, record.lists[at]) }
+      and every at, slot in shape.slots { is_fold(slot.shape, columns, own_rows, record.lists[at]) }
   }
 }
 
 pub spec fn is_filled_from(shape: Shape, columns: [Str], rows: [Row], record: Record) -> Bool {
   record.names.fields == shape.field_names()
-    and record.names.lists == shape.labels()
-    and record.lists.size == shape.lists.size
+    and record.names.slots == shape.labels()
+    and record.lists.size == shape.slots.size
     and every row in rows { record.values == cells(row, shape.field_columns(columns)) }
 }
 
@@ -37,9 +37,9 @@ pub spec fn is_in_one_of(shape: Shape, columns: [Str], row: [Value], records: [R
 spec fn is_in(shape: Shape, columns: [Str], row: [Value], record: Record) -> Bool {
   record.key == cells(row, shape.key_columns(columns))
     and record.values == cells(row, shape.field_columns(columns))
-    and every at, list in shape.lists {
-      all_null(row, list.shape.key_columns(columns))
-        or any child in (record.lists.get(at) else []) { is_in(list.shape, columns, row, child) }
+    and every at, slot in shape.slots {
+      all_null(row, slot.shape.key_columns(columns))
+        or any child in (record.lists.get(at) else []) { is_in(slot.shape, columns, row, child) }
     }
 }
 
@@ -55,18 +55,18 @@ pub spec fn have_single_children(
 
   every record in records {
     own_rows = rows_with(rows, shape.key_columns(columns), record.key)
-    every at, list in shape.lists {
+    every at, slot in shape.slots {
       record.lists.get(at) is some(children)
-        and has_single_child(list, columns, own_rows, children)
-        and have_single_children(list.shape, columns, own_rows, children)
+        and has_single_child(slot, columns, own_rows, children)
+        and have_single_children(slot.shape, columns, own_rows, children)
     }
   }
 }
 
-spec fn has_single_child(list: ChildList, columns: [Str], rows: [Row], children: [Record]) -> Bool {
-  (list.kind is not :required or children.size == 1)
-    and (list.kind is :objects | :values
-      or is_only_child(children, rows, list.shape.key_columns(columns)))
+spec fn has_single_child(slot: Slot, columns: [Str], rows: [Row], children: [Record]) -> Bool {
+  (slot.kind is not :required_child or children.size == 1)
+    and (slot.kind is :list | :value_list
+      or is_only_child(children, rows, slot.shape.key_columns(columns)))
 }
 
 spec fn is_only_child(children: [Record], rows: [Row], key_columns: [Int]) -> Bool {
@@ -94,9 +94,9 @@ pub spec fn are_real(
     own_rows = rows_with(rows, shape.key_columns(columns), record.key)
     not own_rows.is_empty()
       and (own_key.is_empty() or every row in own_rows { not all_null(row, own_key) })
-      and every at, list in shape.lists {
+      and every at, slot in shape.slots {
         record.lists.get(at) is some(children)
-          and are_real(list.shape, columns, above + shape.key_names(), own_rows, children)
+          and are_real(slot.shape, columns, above + shape.key_names(), own_rows, children)
       }
   }
 }
@@ -140,9 +140,9 @@ pub spec fn is_well_formed(shape: Shape, columns: [Str], row: [Value]) -> Bool {
 
 // Whether a row has this object, but lacks a required child of it or of an object below it.
 pub spec fn lacks_child(shape: Shape, columns: [Str], row: [Value]) -> Bool {
-  not all_null(row, shape.key_columns(columns)) and any list in shape.lists {
-    (list.kind is :required and all_null(row, list.shape.key_columns(columns)))
-      or lacks_child(list.shape, columns, row)
+  not all_null(row, shape.key_columns(columns)) and any slot in shape.slots {
+    (slot.kind is :required_child and all_null(row, slot.shape.key_columns(columns)))
+      or lacks_child(slot.shape, columns, row)
   }
 }
 
@@ -155,20 +155,15 @@ pub spec fn disagree(shape: Shape, columns: [Str], a: [Value], b: [Value]) -> Bo
   not all_null(a, shape.key_columns(columns))
     and cells(a, shape.key_columns(columns)) == cells(b, shape.key_columns(columns))
     and (cells(a, shape.field_columns(columns)) != cells(b, shape.field_columns(columns))
-      or any list in shape.lists {
-        name_two_children(list, columns, a, b) or disagree(list.shape, columns, a, b)
+      or any slot in shape.slots {
+        name_two_children(slot, columns, a, b) or disagree(slot.shape, columns, a, b)
       })
 }
 
 // Whether this is a single child, and two rows give it different keys.
-internal spec fn name_two_children(
-  list: ChildList,
-  columns: [Str],
-  a: [Value],
-  b: [Value],
-) -> Bool {
-  list.kind is :optional | :required
-    and cells(a, list.shape.key_columns(columns)) != cells(b, list.shape.key_columns(columns))
+internal spec fn name_two_children(slot: Slot, columns: [Str], a: [Value], b: [Value]) -> Bool {
+  slot.kind is :child | :required_child
+    and cells(a, slot.shape.key_columns(columns)) != cells(b, slot.shape.key_columns(columns))
 }
 
 // Whether no two of these rows disagree, whichever is taken first, and none lacks a required child.
@@ -274,13 +269,13 @@ pub proof fn fold_is_unique(shape: Shape, columns: [Str], rows: [Row], a: [Recor
   prove every at in 0..a.size { a[at] == b[at] } by {
     prove a[at].key == b[at].key
     own_rows = rows_with(rows, key_columns, a[at].key)
-    prove every list in 0..shape.lists.size { a[at].lists[list] == b[at].lists[list] } by {
+    prove every slot in 0..shape.slots.size { a[at].lists[slot] == b[at].lists[slot] } by {
       fold_is_unique(
-        shape.lists[list].shape,
+        shape.slots[slot].shape,
         columns,
         own_rows,
-        a[at].lists[list],
-        b[at].lists[list],
+        a[at].lists[slot],
+        b[at].lists[slot],
       )
     }
   }
@@ -296,11 +291,11 @@ pub proof fn fold_has_every_row(shape: Shape, columns: [Str], rows: [Row], recor
     if keys_of(records).find(cells(row, key_columns)) is some(place) {
       record = records[place]
       own_rows = rows_with(rows, key_columns, record.key)
-      prove every at, list in shape.lists {
-        all_null(row, list.shape.key_columns(columns))
-          or is_in_one_of(list.shape, columns, row, record.lists[at])
+      prove every at, slot in shape.slots {
+        all_null(row, slot.shape.key_columns(columns))
+          or is_in_one_of(slot.shape, columns, row, record.lists[at])
       } by {
-        fold_has_every_row(list.shape, columns, own_rows, record.lists[at])
+        fold_has_every_row(slot.shape, columns, own_rows, record.lists[at])
       }
     }
   }
@@ -323,9 +318,9 @@ pub proof fn fold_is_real(
   prove own_key.is_empty() or own_key == key_columns
   first_keys_are_the_keys(rows, key_columns)
   prove every record in records {
-    every at, list in shape.lists {
+    every at, slot in shape.slots {
       are_real(
-        list.shape,
+        slot.shape,
         columns,
         above + shape.key_names(),
         rows_with(rows, key_columns, record.key),
@@ -334,7 +329,7 @@ pub proof fn fold_is_real(
     }
   } by {
     own_rows = rows_with(rows, key_columns, record.key)
-    fold_is_real(list.shape, columns, above + shape.key_names(), own_rows, record.lists[at])
+    fold_is_real(slot.shape, columns, above + shape.key_names(), own_rows, record.lists[at])
   }
 }
 
@@ -348,10 +343,10 @@ pub proof fn stays_consistent(shape: Shape, columns: [Str], rows: [Row], row: Ro
 proof fn disagreement_is_mutual(shape: Shape, columns: [Str], a: Row, b: Row) {
   claim if disagree(shape, columns, a, b) { a != b and disagree(shape, columns, b, a) }
 
-  prove every list in shape.lists {
-    if disagree(list.shape, columns, a, b) { a != b and disagree(list.shape, columns, b, a) }
+  prove every slot in shape.slots {
+    if disagree(slot.shape, columns, a, b) { a != b and disagree(slot.shape, columns, b, a) }
   } by {
-    disagreement_is_mutual(list.shape, columns, a, b)
+    disagreement_is_mutual(slot.shape, columns, a, b)
   }
 }
 
@@ -365,15 +360,15 @@ pub proof fn fold_has_single_children(
   claim have_single_children(shape, columns, rows, records)
 
   prove every record in records {
-    every at, list in shape.lists {
+    every at, slot in shape.slots {
       has_single_child(
-        list,
+        slot,
         columns,
         rows_with(rows, shape.key_columns(columns), record.key),
         record.lists[at],
       )
         and have_single_children(
-          list.shape,
+          slot.shape,
           columns,
           rows_with(rows, shape.key_columns(columns), record.key),
           record.lists[at],
@@ -382,26 +377,28 @@ pub proof fn fold_has_single_children(
   } by {
     own_rows = rows_with(rows, shape.key_columns(columns), record.key)
     own_rows_agree(shape, columns, rows, record.key, at)
-    fold_has_single_children(list.shape, columns, own_rows, record.lists[at])
-    if list.kind is :optional | :required {
-      one_key_is_one_child(own_rows, list.shape.key_columns(columns), record.lists[at])
+    fold_has_single_children(slot.shape, columns, own_rows, record.lists[at])
+    if slot.kind is :child | :required_child {
+      one_key_is_one_child(own_rows, slot.shape.key_columns(columns), record.lists[at])
     }
   }
 }
 
-// What follows for one of an object's lists, from its rows' being consistent.
+// What follows for one of an object's slots, from its rows' being consistent.
 proof fn own_rows_agree(shape: Shape, columns: [Str], rows: [Row], key: List<Value>, at: Int) {
-  require are_consistent(shape, columns, rows), 0 <= at < shape.lists.size
+  require are_consistent(shape, columns, rows), 0 <= at < shape.slots.size
   require first_keys(rows, shape.key_columns(columns)).has(key)
 
   spec own_rows = rows_with(rows, shape.key_columns(columns), key)
-  spec list = shape.lists[at]
-  claim own_rows.size > 0 and are_consistent(list.shape, columns, own_rows)
+  spec slot = shape.slots[at]
+  claim own_rows.size > 0 and are_consistent(slot.shape, columns, own_rows)
   claim every a in own_rows {
-    every b in own_rows { not name_two_children(list, columns, a, b) }
+    every b in own_rows { not name_two_children(slot, columns, a, b) }
   }
 
-  claim if list.kind is :required { not all_null(own_rows[0], list.shape.key_columns(columns)) }
+  claim if slot.kind is :required_child {
+    not all_null(own_rows[0], slot.shape.key_columns(columns))
+  }
 
   first_keys_are_the_keys(rows, shape.key_columns(columns))
   prove every row in own_rows {

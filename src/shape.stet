@@ -5,32 +5,34 @@ part shape_spec
 must only panic explicitly
 
 // One level of the nesting: the columns that identify an object, the columns that fill it, and the
-// shapes of its child lists.
-pub type Shape { key: List<Text>, fields: List<Field>, internal readonly lists: List<ChildList> }
+// slots for its children.
+pub type Shape { key: List<Text>, fields: List<Field>, internal readonly slots: List<Slot> }
 
 type Field { name: Text, column: Text }
-internal data ChildList { name: Text, kind: Kind, shape: Shape }
 
-// Children of every kind are folded as a list of objects. The kind says how many that list may
-// have, and how it's read.
-pub table Kind | is_single: Bool {
-  objects      | false
-  values       | false
-  optional     | true
-  required     | true
+// A named place in an object, for its children of one shape and kind.
+internal data Slot { name: Text, kind: Kind, shape: Shape }
+
+// Each kind of slot is named after the method of Shape that adds it. They're all folded alike, and
+// the kind says how many children the slot may have, and how it's read.
+pub table Kind   | is_single: Bool {
+  list           | false
+  value_list     | false
+  child          | true
+  required_child | true
 }
 
 // Starts a level whose objects are identified by these columns. A child's key only has to be unique
 // under its parent. It can't have both columns of its own and those of a key above it.
 pub fn Shape.keyed_by(columns: [Str]) -> Shape {
-  claim result.key == columns and result.fields == [] and result.lists == []
+  claim result.key == columns and result.fields == [] and result.slots == []
 
-  Shape { key: columns.map(column => Text(column)), fields: [], lists: [] }
+  Shape { key: columns.map(column => Text(column)), fields: [], slots: [] }
 }
 
 // Adds a field, which is filled from the column of the same name unless `column` names another.
 pub fn Shape.field(take self, name: Str, column: Str? = none) -> Shape {
-  claim result.key == old @key and result.lists == old @lists
+  claim result.key == old @key and result.slots == old @slots
   claim result.fields == old @fields + [Field { name, column: column else name }]
 
   var shape = self
@@ -41,10 +43,10 @@ pub fn Shape.field(take self, name: Str, column: Str? = none) -> Shape {
 // Adds a list of children.
 pub fn Shape.list(take self, name: Str, take children: Shape) -> Shape {
   claim result.key == old @key and result.fields == old @fields
-  claim result.lists == old @lists + [ChildList { name, kind: :objects, shape: old children }]
+  claim result.slots == old @slots + [Slot { name, kind: :list, shape: old children }]
 
   var shape = self
-  shape.lists.push(ChildList { name, kind: :objects, shape: children })
+  shape.slots.push(Slot { name, kind: :list, shape: children })
   shape
 }
 
@@ -52,10 +54,10 @@ pub fn Shape.list(take self, name: Str, take children: Shape) -> Shape {
 // have to give it the same key.
 pub fn Shape.child(take self, name: Str, take child: Shape) -> Shape {
   claim result.key == old @key and result.fields == old @fields
-  claim result.lists == old @lists + [ChildList { name, kind: :optional, shape: old child }]
+  claim result.slots == old @slots + [Slot { name, kind: :child, shape: old child }]
 
   var shape = self
-  shape.lists.push(ChildList { name, kind: :optional, shape: child })
+  shape.slots.push(Slot { name, kind: :child, shape: child })
   shape
 }
 
@@ -63,10 +65,10 @@ pub fn Shape.child(take self, name: Str, take child: Shape) -> Shape {
 // child.
 pub fn Shape.required_child(take self, name: Str, take child: Shape) -> Shape {
   claim result.key == old @key and result.fields == old @fields
-  claim result.lists == old @lists + [ChildList { name, kind: :required, shape: old child }]
+  claim result.slots == old @slots + [Slot { name, kind: :required_child, shape: old child }]
 
   var shape = self
-  shape.lists.push(ChildList { name, kind: :required, shape: child })
+  shape.slots.push(Slot { name, kind: :required_child, shape: child })
   shape
 }
 
@@ -80,22 +82,22 @@ pub fn Shape.value_list(
   keyed_by: [Str]? = none,
 ) -> Shape {
   claim result.key == old @key and result.fields == old @fields
-  claim result.lists.last() is some(added)
-    and result.lists == old @lists + [added]
+  claim result.slots.last() is some(added)
+    and result.slots == old @slots + [added]
     and added.name == name
-    and added.kind is :values
+    and added.kind is :value_list
     and (if keyed_by is some(key) {
       added.shape.key == key
     } else {
       added.shape.key == [column else name]
     })
     and added.shape.fields == [Field { name: column else name, column: column else name }]
-    and added.shape.lists == []
+    and added.shape.slots == []
 
   source = column else name
   entries = if keyed_by is some(key) { Shape.keyed_by(key) } else { Shape.keyed_by([source]) }
   var shape = self
-  shape.lists.push(ChildList { name, kind: :values, shape: entries.field(source) })
+  shape.slots.push(Slot { name, kind: :value_list, shape: entries.field(source) })
   shape
 }
 
@@ -124,12 +126,12 @@ fn describe(path: [Text]) -> Text {
   if path.is_empty() { "the top level" } else { "the child \"{path.join(".")}\"" }
 }
 
-// What the fields and lists of a level are called. All of the level's records share one copy.
-pub data Names { fields: List<Text>, lists: List<Label> }
+// What the fields and slots of a level are called. All of the level's records share one copy.
+pub data Names { fields: List<Text>, slots: List<Label> }
 pub data Label { name: Text, kind: Kind }
 
-// The level above another, and which of its lists that other one fills.
-pub data Parent { level: Size, list: Size }
+// The level above another, and which of its slots that other one fills.
+pub data Parent { level: Size, slot: Size }
 
 // A level of a shape, with each column's name replaced by its position in a row.
 pub data Level {
@@ -146,7 +148,7 @@ pub fn levels_of(shape: Shape, columns: [Str]) -> List<Level> fails ShapeError {
   claim if succeeds { is_layout(result, columns) and result[0].shape == shape }
 
   var levels = List<Level>()
-  add_levels(edit levels, shape, :objects, none, [], columns)
+  add_levels(edit levels, shape, :list, none, [], columns)
 
   // This has its own pass, so that any other fault in the whole shape is reported first.
   if first_mixed_key(shape, []) is some((path, column)) { fail :repeated_key_column(path, column) }
@@ -164,11 +166,11 @@ fn first_mixed_key(shape: Shape, above: [Text]) -> (List<Text>, Text)? {
     return ([], repeated)
   }
 
-  if shape.lists.is_empty() { return none }
+  if shape.slots.is_empty() { return none }
   keys = above + shape.key
-  for child in shape.lists {
-    (path, column) = first_mixed_key(child.shape, keys) else continue
-    return ([child.name] + path, column)
+  for slot in shape.slots {
+    (path, column) = first_mixed_key(slot.shape, keys) else continue
+    return ([slot.name] + path, column)
   }
 
   none
@@ -186,9 +188,9 @@ fn add_levels(
 
   proved require is_partial_layout(levels, columns)
   proved require if parent is some(above) {
-    fills(levels, above, shape, kind) and not has_level_under(levels, above.level, above.list)
+    fills(levels, above, shape, kind) and not has_level_under(levels, above.level, above.slot)
   } else {
-    levels.is_empty() and kind is :objects
+    levels.is_empty() and kind is :list
   }
 
   claim succeeds == shape.has_levels(columns)
@@ -205,10 +207,10 @@ fn add_levels(
 
   names = Names {
     fields: shape.fields.map(field => field.name),
-    lists: shape.lists.map(list => Label { name: list.name, kind: list.kind }),
+    slots: shape.slots.map(slot => Label { name: slot.name, kind: slot.kind }),
   }
 
-  if first_repeat(names.fields + shape.lists.map(list => list.name)) is some(name) {
+  if first_repeat(names.fields + shape.slots.map(slot => slot.name)) is some(name) {
     fail :repeated_name(path, name)
   }
 
@@ -222,23 +224,23 @@ fn add_levels(
     shape: proof_only(shape),
   })
 
-  for list, child in shape.lists {
-    // Adding a child's levels keeps the layout, and this level's own parent and shape.
+  for at, slot in shape.slots {
+    // Adding a slot's levels keeps the layout, and this level's own parent and shape.
     invariant is_partial_layout(levels, columns) and levels.size > level
     invariant levels[level].parent == parent and levels[level].shape == shape
-    invariant every done in 0..list { has_level_under(levels, level, done) }
+    invariant every done in 0..at { has_level_under(levels, level, done) }
     invariant every below in level + 1..levels.size {
-      has_its_lists(levels, below)
+      has_its_slots(levels, below)
         and levels[below].parent is some(above)
-        and (above.level > level or (above.level == level and above.list < list))
+        and (above.level > level or (above.level == level and above.slot < at))
     }
 
     add_levels(
       edit levels,
-      child.shape,
-      child.kind,
-      Parent { level, list },
-      path + [child.name],
+      slot.shape,
+      slot.kind,
+      Parent { level, slot: at },
+      path + [slot.name],
       columns,
     )
   }

@@ -10,11 +10,11 @@ test "each level knows its parent, and where its columns are" {
   expect levels.map(level => level.key_columns) == [[4], [3, 2], [1], [0]]
   expect levels.map(level => level.field_columns) == [[4], [2], [], []]
   expect levels[0].names.fields == ["id"]
-  expect levels[0].names.lists.map(list => list.name) == ["items", "payments"]
+  expect levels[0].names.slots.map(label => label.name) == ["items", "payments"]
   expect levels[0].parent is none
-  expect levels[1].parent == Parent { level: 0, list: 0 }
-  expect levels[2].parent == Parent { level: 1, list: 0 }
-  expect levels[3].parent == Parent { level: 0, list: 1 }
+  expect levels[1].parent == Parent { level: 0, slot: 0 }
+  expect levels[2].parent == Parent { level: 1, slot: 0 }
+  expect levels[3].parent == Parent { level: 0, slot: 1 }
 }
 
 test "a column that the rows don't have is refused" {

@@ -10,16 +10,16 @@ pub spec fn Shape.fits(self, columns: [Str]) -> Bool {
 // Whether each level has a key, uses no name twice, and uses only columns that the rows have once.
 spec fn Shape.has_levels(self, columns: [Str]) -> Bool {
   not @key.is_empty()
-    and has_no_repeats(@field_names() + @list_names())
+    and has_no_repeats(@field_names() + @slot_names())
     and (every column in @key { is_named_once(column, columns) })
     and (every field in @fields { is_named_once(field.column, columns) })
-    and every list in @lists { list.shape.has_levels(columns) }
+    and every slot in @slots { slot.shape.has_levels(columns) }
 }
 
 // Whether each level's key columns are either all in the keys above it, or none of them are.
 pub spec fn Shape.has_no_mixed_key(self, above: [Text]) -> Bool {
   ((every column in @key { above.has(column) }) or (every column in @key { not above.has(column) }))
-    and every list in @lists { list.shape.has_no_mixed_key(above + @key) }
+    and every slot in @slots { slot.shape.has_no_mixed_key(above + @key) }
 }
 
 spec fn is_named_once(column: Str, columns: [Str]) -> Bool { columns.count_of(column) == 1 }
@@ -47,32 +47,32 @@ pub spec fn Shape.field_columns(self, columns: [Str]) -> [Int] {
 
 pub spec fn Shape.key_names(self) -> [Text] { @key }
 pub spec fn Shape.field_names(self) -> [Text] { @fields.map(field => field.name) }
-spec fn Shape.list_names(self) -> [Text] { @lists.map(list => list.name) }
+spec fn Shape.slot_names(self) -> [Text] { @slots.map(slot => slot.name) }
 
 internal spec fn Shape.labels(self) -> [Label] {
-  @lists.map(list => Label { name: list.name, kind: list.kind })
+  @slots.map(slot => Label { name: slot.name, kind: slot.kind })
 }
 
-// There's one level for the top shape and one for each list in it, and each says what its shape
+// There's one level for the top shape and one for each slot in it, and each says what its shape
 // does.
 pub spec fn is_layout(levels: [Level], columns: [Str]) -> Bool {
   levels.size > 0
     and is_partial_layout(levels, columns)
-    and every index in 0..levels.size { has_its_lists(levels, index) }
+    and every index in 0..levels.size { has_its_slots(levels, index) }
 }
 
-// The same, except that some lists may not have their levels yet.
+// The same, except that some slots may not have their levels yet.
 spec fn is_partial_layout(levels: [Level], columns: [Str]) -> Bool {
   is_tree(levels) and every level in levels {
     level.key_columns == level.shape.key_columns(columns)
       and level.field_columns == level.shape.field_columns(columns)
       and level.is_within(columns.size)
       and level.names.fields == level.shape.field_names()
-      and level.names.lists == level.shape.labels()
+      and level.names.slots == level.shape.labels()
       and if level.parent is some(above) {
         fills(levels, above, level.shape, level.kind)
       } else {
-        level.kind is :objects
+        level.kind is :list
       }
   }
 }
@@ -86,11 +86,11 @@ pub spec fn are_within(columns: [Size], width: Int) -> Bool {
   every column in columns { column < width }
 }
 
-// Each level but the first fills a list of an earlier one, and no two fill the same list.
+// Each level but the first fills a slot of an earlier one, and no two fill the same slot.
 pub spec fn is_tree(levels: [Level]) -> Bool {
   is_top_down(levels) and every later, level in levels {
     (every earlier in 0..later { levels[earlier].parent != level.parent })
-      and if level.parent is some(above) { above.list < levels[above.level].names.lists.size }
+      and if level.parent is some(above) { above.slot < levels[above.level].names.slots.size }
   }
 }
 
@@ -101,36 +101,36 @@ pub spec fn is_top_down(levels: [Level]) -> Bool {
   }
 }
 
-// Whether `shape` and `kind` are those that were given for this list.
+// Whether `shape` and `kind` are those that were given for this slot.
 spec fn fills(levels: [Level], above: Parent, shape: Shape, kind: Kind) -> Bool {
   levels.get(above.level) is some(level)
-    and level.shape.lists.get(above.list) is some(list)
-    and list.shape == shape
-    and list.kind == kind
+    and level.shape.slots.get(above.slot) is some(slot)
+    and slot.shape == shape
+    and slot.kind == kind
 }
 
-pub spec fn Level.is_under(self, index: Int, list: Int) -> Bool {
-  @parent is some(above) and above.level == index and above.list == list
+pub spec fn Level.is_under(self, index: Int, slot: Int) -> Bool {
+  @parent is some(above) and above.level == index and above.slot == slot
 }
 
-spec fn has_level_under(levels: [Level], index: Int, list: Int) -> Bool {
-  any level in levels { level.is_under(index, list) }
+spec fn has_level_under(levels: [Level], index: Int, slot: Int) -> Bool {
+  any level in levels { level.is_under(index, slot) }
 }
 
-spec fn has_its_lists(levels: [Level], index: Int) -> Bool {
+spec fn has_its_slots(levels: [Level], index: Int) -> Bool {
   levels.get(index) is some(level)
-    and every list in 0..level.shape.lists.size { has_level_under(levels, index, list) }
+    and every slot in 0..level.shape.slots.size { has_level_under(levels, index, slot) }
 }
 
 // The levels from `start` on are one shape and all that's in it.
 spec fn is_branch(levels: [Level], start: Int) -> Bool {
   every index in max(start, 0)..levels.size {
-    has_its_lists(levels, index)
+    has_its_slots(levels, index)
       and (index == start or (levels[index].parent is some(above) and above.level >= start))
   }
 }
 
-pub proof fn names_one_list(shape: Shape, columns: [Str], at: Int) {
-  require shape.fits(columns), 0 <= at < shape.lists.size
-  claim every other, list in shape.lists { other == at or list.name != shape.lists[at].name }
+pub proof fn names_one_slot(shape: Shape, columns: [Str], at: Int) {
+  require shape.fits(columns), 0 <= at < shape.slots.size
+  claim every other, slot in shape.slots { other == at or slot.name != shape.slots[at].name }
 }

@@ -10,7 +10,7 @@ spec fn is_under_object(levels: [Level], row: [Value], index: Int) -> Bool {
 
 spec fn is_missing(levels: [Level], row: [Value], index: Int) -> Bool {
   levels.get(index) is some(level)
-    and level.kind is :required
+    and level.kind is :required_child
     and all_null(row, level.key_columns)
     and is_under_object(levels, row, index)
 }

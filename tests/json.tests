@@ -6,7 +6,7 @@ fn json_of(shape: Shape, columns: [Str], given: [List<Value>]) -> Text {
   rowfold.fold(shape, columns, given)[0].json()
 }
 
-test "a record is written as its fields and then its lists" {
+test "a record is written as its fields and then its children" {
   written = json_of(order_shape(), order_columns, rows(["1 - 10 nut - -", "1 - 11 bolt - -"]))
   items = `[{"id":10,"sku":"nut"},{"id":11,"sku":"bolt"}]`
   expect written == `{"id":1,"customer":null,"items":` + items + `,"payments":[]}`

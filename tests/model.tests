@@ -1,5 +1,5 @@
 // Compares the package with a slow model that is written from SPEC.md: group the rows by key, and
-// then do the same for each list inside each group. Shapes and rows are generated.
+// then do the same for each slot inside each group. Shapes and rows are generated.
 
 import random
 import rowfold {
@@ -12,7 +12,7 @@ const columns: [Str] = ["a", "b", "c", "d", "e", "f"]
 
 type Row = List<Value>
 type Kind = list | value_list | child | required_child
-data Nesting { kind: Kind, key: List<Int>, fields: List<Int>, lists: List<Nesting> }
+data Nesting { kind: Kind, key: List<Int>, fields: List<Int>, slots: List<Nesting> }
 data Object { key: List<Value>, values: List<Value>, lists: List<List<Object>> }
 
 fn cells_at(row: Row, positions: [Int]) -> List<Value> { positions.map(at => row[at]) }
@@ -31,7 +31,7 @@ fn model(nesting: Nesting, rows: [Row]) -> List<Object>? {
     if group.any(row => cells_at(row, nesting.fields) != values) { return none }
 
     var lists = List<List<Object>>()
-    for inner in nesting.lists {
+    for inner in nesting.slots {
       if is_single(inner)
           and group.any(row => cells_at(row, inner.key) != cells_at(first, inner.key)) {
         return none
@@ -64,22 +64,22 @@ fn redraw_mixed_keys(edit rng: random.Rng, edit nesting: Nesting, above: [Int]) 
   }
 
   keys = above + nesting.key
-  for edit inner in nesting.lists { redraw_mixed_keys(edit rng, edit inner, keys) }
+  for edit inner in nesting.slots { redraw_mixed_keys(edit rng, edit inner, keys) }
 }
 
 fn random_nesting(edit rng: random.Rng, kind: Kind, kinds: [Kind], depth: Int) -> Nesting {
   key = List.filled_by(1 + rng.below(2), _ => rng.below(columns.size))
   if kind is :value_list {
-    return Nesting { kind, key, fields: [rng.below(columns.size)], lists: [] }
+    return Nesting { kind, key, fields: [rng.below(columns.size)], slots: [] }
   }
 
   fields = List.filled_by(rng.below(3), _ => rng.below(columns.size))
-  lists = List.filled_by(rng.below(depth + 1), _ => {
+  slots = List.filled_by(rng.below(depth + 1), _ => {
     inner = kinds[rng.below(kinds.size)]
     random_nesting(edit rng, inner, kinds, depth - 1)
   })
 
-  Nesting { kind, key, fields, lists }
+  Nesting { kind, key, fields, slots }
 }
 
 // Most rows are an earlier one with a single cell changed, much as a join's are.
@@ -101,7 +101,7 @@ fn random_rows(edit rng: random.Rng) -> List<Row> {
 fn shape_of(nesting: Nesting) -> Shape {
   var shape = Shape.keyed_by(nesting.key.map(at => columns[at]))
   for index, at in nesting.fields { shape = shape.field("field{index}", column: columns[at]) }
-  for index, inner in nesting.lists {
+  for index, inner in nesting.slots {
     name = "child{index}"
     shape = match inner.kind {
       :list => shape.list(name, shape_of(inner))
@@ -122,7 +122,7 @@ fn model_mixed_keys(nesting: Nesting, path: List<Text>, above: [Int]) -> List<Sh
     errors.push(:repeated_key_column(path, columns[nesting.key.filter(at => above.has(at))[0]]))
   }
 
-  for index, inner in nesting.lists {
+  for index, inner in nesting.slots {
     errors.append(model_mixed_keys(inner, path + ["child{index}"], above + nesting.key))
   }
 
@@ -157,7 +157,7 @@ fn model_missing(nesting: Nesting, row: Row, path: List<Text>, above: List<Row>)
     return if nesting.kind is :required_child { :lacks(path, above) } else { none }
   }
 
-  for index, inner in nesting.lists {
+  for index, inner in nesting.slots {
     if model_missing(inner, row, path + ["child{index}"], above + [key]) is some(verdict) {
       return verdict
     }
@@ -296,7 +296,7 @@ fn model_conflict(
     })
   }
 
-  for index, inner in nesting.lists {
+  for index, inner in nesting.slots {
     if model_conflict(inner, group, path + ["child{index}"], above + [key]) is some(error) {
       return error
     }
@@ -335,7 +335,7 @@ test "a conflict names the object, the field and the rows that the model does" (
 fn model_json(nesting: Nesting, object: Object) -> Text {
   var members = List<Text>()
   for index, value in object.values { members.push("\"field{index}\":{value}") }
-  for index, inner in nesting.lists {
+  for index, inner in nesting.slots {
     children = object.lists[index]
     written = match inner.kind {
       :list => "[{children.map(child => model_json(inner, child)).join(",")}]"
@@ -356,7 +356,7 @@ fn model_json(nesting: Nesting, object: Object) -> Text {
 fn expect_found_by_name(nesting: Nesting, objects: [Object], records: [Record]) {
   expect records.size == objects.size
   for at, record in records {
-    for index, inner in nesting.lists {
+    for index, inner in nesting.slots {
       (name, children) = ("child{index}", objects[at].lists[index])
       expect record.field(name) is none
       expect (record.list(name) is not none) == (inner.kind is :list)
