@@ -1,15 +1,43 @@
-// Why comparing a row with the stored objects is the same as comparing it with every earlier row.
+// The two ways that a row can conflict with the stored objects, and why comparing it with those is
+// the same as comparing it with every earlier row.
 
 part of folder
 
-spec fn has_any_conflict(
+spec fn has_field_or_child_conflict(
   levels: [Level],
   tables: [Table],
   singles: [Singles],
   row: [Value],
 ) -> Bool {
-  has_conflict(levels, tables, row)
+  has_field_conflict(levels, tables, row)
     or any index in 0..levels.size { switches_child(levels, tables, singles, row, index) }
+}
+
+spec fn has_field_conflict(levels: [Level], tables: [Table], row: [Value]) -> Bool {
+  any index in 0..levels.size { changes_field(levels, tables, row, index) }
+}
+
+// Whether the row's object at this level is stored, with another value in one of its fields.
+spec fn changes_field(levels: [Level], tables: [Table], row: [Value], index: Int) -> Bool {
+  find(levels, tables, row, index) is some(place)
+    and 0 <= index < levels.size
+    and tables[index].value_at(place).values != cells(row, levels[index].field_columns)
+}
+
+// Whether this level is a single child of a stored object, and the row doesn't have the same one.
+spec fn switches_child(
+  levels: [Level],
+  tables: [Table],
+  singles: [Singles],
+  row: [Value],
+  index: Int,
+) -> Bool {
+  0 <= index < min(levels.size, singles.size)
+    and levels[index].kind.is_single
+    and levels[index].parent is some(above)
+    and find(levels, tables, row, above.level) is some(parent)
+    and parent < singles[index].size
+    and not is_place(levels, tables, row, index, singles[index][parent])
 }
 
 proof fn conflict_is_with_a_row(
@@ -22,19 +50,19 @@ proof fn conflict_is_with_a_row(
 ) {
   require is_layout(levels, columns), stores(levels, tables, rows)
   require remembers(levels, tables, singles, rows)
-  claim has_any_conflict(levels, tables, singles, row)
+  claim has_field_or_child_conflict(levels, tables, singles, row)
     == rules.contradicts(levels[0].shape, columns, rows, row)
 
   prove every earlier in rows {
     if rules.disagree(levels[0].shape, columns, earlier, row) {
-      has_any_conflict(levels, tables, singles, row)
+      has_field_or_child_conflict(levels, tables, singles, row)
     }
   } by {
     disagreement_is_found(levels, tables, singles, columns, rows, earlier, row, 0)
   }
 
   prove every index in 0..levels.size {
-    if disagrees(levels, tables, row, index) {
+    if changes_field(levels, tables, row, index) {
       rules.contradicts(levels[0].shape, columns, rows, row)
     }
   } by {
@@ -81,16 +109,16 @@ proof fn disagreement_is_found(
   require find_parent(levels, tables, earlier, index) == find_parent(levels, tables, row, index)
   require rules.disagree(levels[index].shape, columns, earlier, row)
   decreases levels.size - index
-  claim has_any_conflict(levels, tables, singles, row)
+  claim has_field_or_child_conflict(levels, tables, singles, row)
 
   prove is_present(levels, earlier, index) and is_present(levels, row, index)
 
-  if not disagrees(levels, tables, row, index) {
+  if not changes_field(levels, tables, row, index) {
     prove every below, level in levels {
       if level.parent is some(above)
           and above.level == index
           and rules.disagree(level.shape, columns, earlier, row) {
-        has_any_conflict(levels, tables, singles, row)
+        has_field_or_child_conflict(levels, tables, singles, row)
       }
     } by {
       disagreement_is_found(levels, tables, singles, columns, rows, earlier, row, below)

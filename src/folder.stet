@@ -159,29 +159,68 @@ internal fn Folder.merge(edit self, row: [Value]) fails RowError {
   places = locate(@levels, @tables, row)
 
   // Every level is checked before any is changed.
-  for index, level in @levels {
-    invariant every done in 0..index { not disagrees(@levels, @tables, row, done) }
+  @check_for_conflicts(row, places)
+  @add_row(row, places)
+}
+
+// Refuses the latest row for its first conflict. A single child's key is checked before its fields.
+fn Folder.check_for_conflicts(self, row: [Value], places: [Size?]) fails RowError {
+  proved require @admits(row), @are_places_of(row, places)
+  claim fails == @conflicts_with(row)
+  claim if fails error { @is_conflict_error(error, row) }
+
+  for index in 0..@levels.size {
+    invariant every done in 0..index { not changes_field(@levels, @tables, row, done) }
     invariant every done in 0..index { not switches_child(@levels, @tables, @singles, row, done) }
 
-    if level.kind.is_single
-        and level.parent is some(above)
-        and places[above.level] is some(parent)
-        and parent < @singles[index].size
-        and @singles[index][parent] != places[index] {
-      proof has_a_single_for_each(@levels, @tables, @singles, @rows, index)
-      fail :different_child(@child_conflict(row, index, above, parent))
-    }
-
-    proof has_a_single_for_each(@levels, @tables, @singles, @rows, index)
-    prove not switches_child(@levels, @tables, @singles, row, index)
-    place = places[index] else continue
-    if place == @tables[index].size { continue }
-    proof has_every_field(@levels, @tables, @rows, index, place)
-    if first_difference(@tables[index].value_at(place).values, row, level.field_columns)
-        is some(field) {
-      fail :conflict(@conflict(row, index, place, field))
-    }
+    @check_single_child(row, places, index)
+    @check_fields(row, places, index)
   }
+}
+
+// If this level is a single child, the row has to give it the key that its parent's first row did.
+fn Folder.check_single_child(self, row: [Value], places: [Size?], index: Size) fails RowError {
+  proved require @admits(row), @are_places_of(row, places), index < @levels.size
+  claim fails == switches_child(@levels, @tables, @singles, row, index)
+  claim if fails error { @is_conflict_error(error, row) }
+
+  proof has_a_single_for_each(@levels, @tables, @singles, @rows, index)
+  if @levels[index].kind.is_single
+      and @levels[index].parent is some(above)
+      and @stored_place(places, above.level) is some(parent)
+      and @singles[index][parent] != places[index] {
+    fail :different_child(@child_conflict(row, index, above, parent))
+  }
+}
+
+// The row has to give its object at this level the values that the object's first row did.
+fn Folder.check_fields(self, row: [Value], places: [Size?], index: Size) fails RowError {
+  proved require @admits(row), @are_places_of(row, places), index < @levels.size
+  claim fails == changes_field(@levels, @tables, row, index)
+  claim if fails error { @is_conflict_error(error, row) }
+
+  place = @stored_place(places, index) else return
+  proof has_every_field(@levels, @tables, @rows, index, place)
+  stored = @tables[index].value_at(place).values
+  if first_difference(stored, row, @levels[index].field_columns) is some(field) {
+    fail :conflict(@field_conflict(row, index, place, field))
+  }
+}
+
+// Returns the place of the row's object at a level, or none if that's absent or new. A new object
+// has no earlier row to conflict with.
+fn Folder.stored_place(self, places: [Size?], index: Size) -> Size? {
+  proved require index < places.size, index < @tables.size
+
+  place = try places[index]
+  if place < @tables[index].size { place } else { none }
+}
+
+fn Folder.add_row(edit self, row: [Value], places: [Size?]) {
+  proved require @are_places_of(row, places), not @conflicts_with(row)
+  proved require rules.may_follow(@shape, @columns, @rows, row)
+  claim is_merged(@levels, old @tables, @tables, row) and @rows == old @rows + [row]
+  claim if (old @rows).has(row) { @has_same_objects(old self) }
 
   add_new_objects(@levels, edit @tables, row, @row_count, places)
   if @has_singles { add_new_singles(@levels, edit @singles, places) }
@@ -223,7 +262,7 @@ fn add_new_objects(
   proved require tables.size == levels.size, is_top_down(levels), has_no_orphans(levels, tables)
   proved require places.size == levels.size, every level in levels { level.is_within(row.size) }
   proved require every index, place in places { is_place(levels, tables, row, index, place) }
-  proved require not has_conflict(levels, tables, row)
+  proved require not has_field_conflict(levels, tables, row)
   claim tables.size == levels.size and has_no_orphans(levels, tables)
   claim is_merged(levels, old tables, tables, row)
 
@@ -243,7 +282,8 @@ fn add_new_objects(
   }
 }
 
-// An object's first row settles which single children it has.
+// An object's first row settles which single children it has. A level's Singles have an item for
+// each earlier object above it, so a parent whose place is just past their end is new.
 fn add_new_singles(levels: [Level], edit singles: List<Singles>, places: [Size?]) {
   proved require singles.size == levels.size, places.size == levels.size, is_top_down(levels)
   claim singles.size == levels.size
@@ -299,7 +339,7 @@ fn first_difference(values: [Value], row: [Value], columns: [Size]) -> Size? {
 }
 
 // Describes how the latest row differs from the object at `place` in the table of level `index`.
-fn Folder.conflict(self, row: [Value], index: Size, place: Size, field: Size) -> Conflict {
+fn Folder.field_conflict(self, row: [Value], index: Size, place: Size, field: Size) -> Conflict {
   proved require row.size == @width, index < @levels.size, place < @tables[index].size
   proved require field < @levels[index].field_columns.size
   claim terminates

@@ -15,7 +15,19 @@ internal spec fn Folder.parent_keys(self) -> [List<Value>] {
 }
 
 internal spec fn Folder.conflicts_with(self, row: [Value]) -> Bool {
-  has_any_conflict(@levels, @tables, @singles, row)
+  has_field_or_child_conflict(@levels, @tables, @singles, row)
+}
+
+// Whether an error is one of the two about a conflict, and is for the latest row.
+spec fn Folder.is_conflict_error(self, error: RowError, row: [Value]) -> Bool {
+  error is :conflict(_) | :different_child(_)
+    and rules.is_reason(error, @shape, @columns, row, @row_count)
+}
+
+// Whether `places` is what `locate` returns for this row.
+spec fn Folder.are_places_of(self, row: [Value], places: [Size?]) -> Bool {
+  places.size == @levels.size
+    and every index, place in places { is_place(@levels, @tables, row, index, place) }
 }
 
 internal spec fn Folder.has_same_objects(self, other: Folder) -> Bool {
@@ -56,16 +68,6 @@ spec fn is_place(levels: [Level], tables: [Table], row: [Value], index: Int, pla
   }
 }
 
-spec fn disagrees(levels: [Level], tables: [Table], row: [Value], index: Int) -> Bool {
-  find(levels, tables, row, index) is some(place)
-    and 0 <= index < levels.size
-    and tables[index].value_at(place).values != cells(row, levels[index].field_columns)
-}
-
-spec fn has_conflict(levels: [Level], tables: [Table], row: [Value]) -> Bool {
-  any index in 0..levels.size { disagrees(levels, tables, row, index) }
-}
-
 // Each of the row's objects is now stored with the row's values. Those that were new went at the
 // ends of their tables, and nothing else changed.
 spec fn is_merged(levels: [Level], before: [Table], after: [Table], row: [Value]) -> Bool {
@@ -74,7 +76,7 @@ spec fn is_merged(levels: [Level], before: [Table], after: [Table], row: [Value]
       find(levels, after, row, index) == before[index].size
         and after[index].size == before[index].size + 1
         and after[index].entry_list()[..before[index].size] == before[index].entry_list()
-        and not disagrees(levels, after, row, index)
+        and not changes_field(levels, after, row, index)
     } else {
       identical(after[index], before[index])
         and find(levels, after, row, index) == find(levels, before, row, index)

@@ -18,7 +18,7 @@ spec fn stores(levels: [Level], tables: [Table], rows: [Row]) -> Bool {
 spec fn is_stored(levels: [Level], tables: [Table], row: [Value]) -> Bool {
   every index in 0..levels.size {
     if is_present(levels, row, index) {
-      find(levels, tables, row, index) is not none and not disagrees(levels, tables, row, index)
+      find(levels, tables, row, index) is not none and not changes_field(levels, tables, row, index)
     }
   }
 }
@@ -62,7 +62,7 @@ proof fn stores_nothing(levels: [Level], tables: [Table]) {
 
 proof fn merging_stores(levels: [Level], before: [Table], after: [Table], rows: [Row], row: Row) {
   require is_top_down(levels), stores(levels, before, rows)
-  require is_merged(levels, before, after, row), not has_conflict(levels, before, row)
+  require is_merged(levels, before, after, row), not has_field_conflict(levels, before, row)
   claim stores(levels, after, rows + [row])
 
   prove every earlier in rows {

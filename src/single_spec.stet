@@ -80,22 +80,6 @@ spec fn is_remembered(
   parent < children.size and children[parent] == find(levels, tables, row, index)
 }
 
-// Whether this level is a single child of a stored object, and the row doesn't have the same one.
-spec fn switches_child(
-  levels: [Level],
-  tables: [Table],
-  singles: [Singles],
-  row: [Value],
-  index: Int,
-) -> Bool {
-  0 <= index < min(levels.size, singles.size)
-    and levels[index].kind.is_single
-    and levels[index].parent is some(above)
-    and find(levels, tables, row, above.level) is some(parent)
-    and parent < singles[index].size
-    and not is_place(levels, tables, row, index, singles[index][parent])
-}
-
 // What one level's Singles are like once the row's object above it has been added, if that was new.
 spec fn is_settled(
   level: Level,
