@@ -416,10 +416,7 @@ internal fn Folder.parent_key(self, row: [Value]) -> List<Value> {
   pick(row, @levels[0].key_columns)
 }
 
-// Returns the key of the parent that was added last, if there is one.
-internal fn Folder.last_parent_key(self) -> [Value]? {
-  if @tables[0].is_empty() { none } else { @tables[0].key_at(@tables[0].size - 1).key[..] }
-}
+internal fn Folder.has_parents(self) -> Bool { not @tables[0].is_empty() }
 
 // Returns the parents, in the order of their first rows.
 pub fn Folder.finish(take self) -> List<Record> {

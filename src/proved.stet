@@ -107,6 +107,7 @@ pub fn streamed_parents(
   }
 
   spec keys = stream.keys()
+  prove every at in 1..keys.size { keys[at - 1].size == keys[at].size }
   prove is_in_order(keys, is_descending) by { cases is_descending }
   if stream.finish() is some(parent) { parents.push(parent) }
   prove keys_of(parents) == keys
@@ -137,7 +138,7 @@ pub fn streamed(shape: Shape, columns: [Str], rows: [Row], is_descending: Bool) 
     invariant is_in_order(stream.keys(), is_descending)
     invariant stream.folder.parent_keys()
       == if done == 0 { [] } else { [cells(rows[done - 1], key_columns)] }
-    invariant stream.taken_key is none
+    invariant if done == 0 { stream.latest_key is none }
     invariant every at in 0..done {
       may_follow(shape, columns, rows[..at], rows[at])
         and is_sorted_at(rows, key_columns, at, is_descending)
@@ -146,31 +147,7 @@ pub fn streamed(shape: Shape, columns: [Str], rows: [Row], is_descending: Bool) 
     spec next = stream.folder.key_in(row)
     prove next == cells(row, key_columns) and next == all_keys[done]
     proof some_keys_are_sortable(stream.keys() + [next], all_keys)
-    proof if is_sorted_at(rows, key_columns, done, is_descending) {
-      only_the_current_parent_matters(stream, row, is_descending)
-    }
-
-    // A later key doesn't tie with the current one, so the Stream has no cause to refuse it.
-    spec is_admitted = stream.folder.admits(row)
-    prove is_admitted == rules.is_well_formed(shape, columns, row)
-    spec held = stream.folder.parent_keys()
-    spec is_later = held.size == 1 and held[0] != next and goes_before(held[0], next, is_descending)
-    prove if is_later { not goes_before(next, held[0], is_descending) } by {
-      prove all_keys.has(held[0]) and all_keys.has(next)
-      value.key_order_is_one_way(held[0], next)
-    }
-
-    finished = stream.push(row) catch error {
-      prove if is_admitted and is_later {
-        not stream.comes_before(held[0], next) or stream.comes_before(next, held[0])
-      }
-
-      prove not (is_admitted and is_later) by { cases is_descending }
-      prove not (may_follow(shape, columns, rows[..done], row)
-        and is_sorted_at(rows, key_columns, done, is_descending))
-      fail error
-    }
-
+    finished = push_sorted(edit stream, row, is_descending)
     if finished is some(parent) { parents.push(parent) }
   }
 
@@ -336,11 +313,44 @@ proof fn own_order_reaches(keys: [List<Value>], pairs: List<KeyPair>, earlier: I
 }
 
 fn new_stream(shape: Shape, columns: [Str], is_descending: Bool) -> Stream fails ShapeError {
+  claim if succeeds { result.comes_before == built_in_order(is_descending) }
+
   if is_descending {
     Stream.new(shape, columns, rowfold.descending)
   } else {
     Stream.new(shape, columns)
   }
+}
+
+fn built_in_order(is_descending: Bool) -> fn([Value], [Value]) -> Bool {
+  if is_descending { rowfold.descending } else { value.ascending }
+}
+
+// This is just `Stream.push`, with the steps that say when it succeeds in a built-in order.
+fn push_sorted(edit stream: Stream, row: Row, is_descending: Bool) -> Record? fails RowError {
+  spec folder = old stream.folder
+  spec next = folder.key_in(row)
+  spec is_sorted = (old stream.latest_key) is not some(latest)
+    or folder.parent_keys() == [next]
+    or goes_before(latest, next, is_descending)
+
+  proved require stream.comes_before == built_in_order(is_descending)
+  proved require is_in_order(stream.keys(), is_descending), is_sortable(stream.keys() + [next])
+  claim succeeds
+    == (is_sorted and may_follow(folder.shape, folder.columns, (old stream).rows(), row))
+  claim if succeeds { is_in_order(stream.keys(), is_descending) }
+
+  proof if is_sorted { only_the_current_parent_matters(stream, row, is_descending) }
+  prove folder.admits(row) == rules.is_well_formed(folder.shape, folder.columns, row)
+
+  // A later key doesn't tie with the latest one, so the Stream has no cause to refuse it.
+  proof if stream.latest_key is some(latest) {
+    prove stream.keys().has(latest)
+    prove latest.size == next.size
+    value.key_order_is_one_way(latest, next)
+  }
+
+  stream.push(row)
 }
 
 spec fn keys_in(rows: [Row], key_columns: [Int]) -> [List<Value>] {
@@ -365,7 +375,7 @@ proof fn only_the_current_parent_matters(stream: Stream, row: Row, is_descending
 
   require is_in_order(stream.keys(), is_descending)
   require is_sortable(stream.keys() + [next])
-  require if stream.latest_key() is some(latest) {
+  require if stream.latest_key is some(latest) {
     stream.folder.parent_keys() == [next] or goes_before(latest, next, is_descending)
   }
 

@@ -12,16 +12,20 @@ import ./value { Value, ascending }
 pub unique type Stream {
   internal readonly folder: Folder,
   internal readonly comes_before: fn([Value], [Value]) -> Bool,
-  // The key of the last parent that was taken, which stands in for the current one until the next
-  // parent begins.
-  internal readonly taken_key: List<Value>? = none,
+  // The key of the current parent, or else of the one that was just taken. The next parent's key
+  // has to follow it.
+  internal readonly latest_key: List<Value>? = none,
   // The parents that have been handed back and their rows, which only claims can read.
   internal readonly returned: ProofOnly<List<Record>> = proof_only([]),
   internal readonly returned_rows: ProofOnly<List<Row>> = proof_only([]),
 }
   claim @folder.parent_keys().size <= 1
   claim every row in @folder.rows { @folder.parent_keys() == [@folder.key_in(row)] }
-  claim if @folder.parent_keys().is_empty() { @taken_key == keys_of(@returned).last() }
+  claim @latest_key == if @folder.parent_keys() is [key] { key } else { keys_of(@returned).last() }
+  // `ascending` only compares keys of one size.
+  claim every key in keys_of(@returned) + @folder.parent_keys() {
+    key.size == @folder.shape.key_names().size
+  }
   // Each parent's key is strictly after the one before it. Unless the order goes round in a circle,
   // that means that none repeats.
   claim is_rising(keys_of(@returned) + @folder.parent_keys(), @comes_before)
@@ -43,11 +47,6 @@ internal spec fn Stream.rows(self) -> [Row] { @returned_rows + @folder.rows }
 
 // The key of each parent so far, including the current one.
 internal spec fn Stream.keys(self) -> [List<Value>] { keys_of(@returned) + @folder.parent_keys() }
-
-// The key of the current parent, or else of the one that was just taken, if there is one.
-internal spec fn Stream.latest_key(self) -> List<Value>? {
-  if @folder.parent_keys() is [key] { key } else { @taken_key }
-}
 
 internal spec fn listed(parent: Record?) -> [Record] {
   if parent is some(record) { [record] } else { [] }
@@ -78,8 +77,8 @@ pub fn Stream.new(
 pub fn Stream.push(edit self, row: [Value]) -> Record? fails RowError {
   spec held = (old @folder).parent_keys()
   spec next = (old @folder).key_in(row)
-  spec latest = (old self).latest_key() else []
-  spec begins_another = (old self).latest_key() is not none and held != [next]
+  spec latest = (old @latest_key) else []
+  spec begins_another = (old @latest_key) is not none and held != [next]
 
   claim fails
     == (not (old @folder).admits(row)
@@ -132,32 +131,18 @@ pub fn Stream.push(edit self, row: [Value]) -> Record? fails RowError {
 
   @folder.admit(row)
   key = @folder.parent_key(row)
-  var finished: Record? = none
-  if @folder.last_parent_key() is some(previous) and previous != key {
-    @check_order(previous, key)
-
-    spec rows = @folder.rows
-    finished = take_only_record(edit @folder)
-    proof if has_no_repeats(keys_of(@returned + listed(finished))) {
-      rules.folds_join(
-        @folder.shape,
-        @folder.columns,
-        @returned_rows,
-        @returned,
-        rows,
-        listed(finished),
-      )
-    }
-
-    @returned = proof_only(@returned + listed(finished))
-    @returned_rows = proof_only(@returned_rows + rows)
-  } else if @taken_key is some(previous) and @folder.last_parent_key() is none {
-    // This refuses the taken parent's own key too, or that parent would come in two pieces.
-    @check_order(previous, key)
+  if @folder.has_parents() and @latest_key == key {
+    @folder.merge(row)
+    return none
   }
 
-  // If a parent has just ended, the folder is empty, so this can't fail and lose it.
+  // This refuses a taken parent's own key too, or that parent would come in two pieces.
+  if @latest_key is some(previous) { @check_order(previous, key) }
+  finished = @take_parent()
+
+  // The folder is now empty, so this can't fail and lose the parent that has just ended.
   @folder.merge(row)
+  @latest_key = key
   finished
 }
 
@@ -179,17 +164,19 @@ pub fn Stream.take_parent(edit self) -> Record? {
   claim @rows() == (old self).rows() and @returned == old @returned + listed(result)
 
   // The next row has the number that it would have had, and has to follow the same key.
-  claim @folder.row_count == old @folder.row_count and @latest_key() == (old self).latest_key()
+  claim @folder.row_count == old @folder.row_count and @latest_key == old @latest_key
+
+  if not @folder.has_parents() { return none }
 
   spec rows = @folder.rows
-  taken = take_only_record(edit @folder)
+  var records = @folder.take_records()
+  taken = records.pop()
   proof if has_no_repeats(keys_of(@returned + listed(taken))) {
     rules.folds_join(@folder.shape, @folder.columns, @returned_rows, @returned, rows, listed(taken))
   }
 
   @returned = proof_only(@returned + listed(taken))
   @returned_rows = proof_only(@returned_rows + rows)
-  if taken is some(parent) { @taken_key = parent.key }
   taken
 }
 
@@ -221,15 +208,4 @@ pub fn Stream.finish(take self) -> Record? {
 
   var stream = self
   stream.take_parent()
-}
-
-fn take_only_record(edit folder: Folder) -> Record? {
-  proved require folder.parent_keys().size <= 1
-  claim keys_of(listed(result)) == (old folder).parent_keys()
-  claim is_fold(folder.shape, folder.columns, old folder.rows, listed(result))
-  claim have_single_children(folder.shape, folder.columns, old folder.rows, listed(result))
-  claim folder.rows == [] and folder.parent_keys() == []
-
-  var records = folder.take_records()
-  records.pop()
 }
