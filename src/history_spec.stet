@@ -11,7 +11,7 @@ spec fn stores(levels: [Level], tables: [Table], rows: [Row]) -> Bool {
   tables.size == levels.size
     and (every row in rows { is_stored(levels, tables, row) })
     and every index in 0..levels.size {
-      every parent: Size { is_in_order(levels, tables, rows, index, parent) }
+      every parent: Size { follows_row_order(levels, tables, rows, index, parent) }
     }
 }
 
@@ -23,7 +23,8 @@ spec fn is_stored(levels: [Level], tables: [Table], row: [Value]) -> Bool {
   }
 }
 
-spec fn is_in_order(
+// Whether one parent's children are stored in the order of their first rows.
+spec fn follows_row_order(
   levels: [Level],
   tables: [Table],
   rows: [Row],
@@ -74,14 +75,16 @@ proof fn merging_stores(levels: [Level], before: [Table], after: [Table], rows: 
   }
 
   prove every index in 0..levels.size {
-    every parent: Size { is_in_order(levels, after, rows + [row], index, parent) }
+    every parent: Size {
+      follows_row_order(levels, after, rows + [row], index, parent)
+    }
   } by {
     filter_same(
       rows,
       earlier => find_parent(levels, after, earlier, index) == parent,
       earlier => find_parent(levels, before, earlier, index) == parent,
     )
-    stays_in_order(levels, before, after, rows, row, index, parent)
+    keeps_row_order(levels, before, after, rows, row, index, parent)
   }
 }
 
@@ -115,7 +118,7 @@ proof fn keeps_its_place(
   }
 }
 
-proof fn stays_in_order(
+proof fn keeps_row_order(
   levels: [Level],
   before: [Table],
   after: [Table],
@@ -125,10 +128,10 @@ proof fn stays_in_order(
   parent: Size,
 ) {
   require is_top_down(levels), is_merged(levels, before, after, row), 0 <= index < levels.size
-  require is_in_order(levels, before, rows, index, parent)
+  require follows_row_order(levels, before, rows, index, parent)
   require rows_under(levels, after, rows, index, parent)
     == rows_under(levels, before, rows, index, parent)
-  claim is_in_order(levels, after, rows + [row], index, parent)
+  claim follows_row_order(levels, after, rows + [row], index, parent)
 
   key = cells(row, levels[index].key_columns)
   earlier = rows_under(levels, before, rows, index, parent)

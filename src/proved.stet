@@ -108,10 +108,10 @@ pub fn streamed_parents(
 
   spec keys = stream.keys()
   prove every at in 1..keys.size { keys[at - 1].size == keys[at].size }
-  prove is_in_order(keys, is_descending) by { cases is_descending }
+  prove are_sorted(keys, is_descending) by { cases is_descending }
   if stream.finish() is some(parent) { parents.push(parent) }
   prove keys_of(parents) == keys
-  proof if is_sortable(keys) { keys_in_order_differ(keys, is_descending) }
+  proof if is_sortable(keys) { sorted_keys_differ(keys, is_descending) }
   parents
 }
 
@@ -135,7 +135,7 @@ pub fn streamed(shape: Shape, columns: [Str], rows: [Row], is_descending: Bool) 
   for done, row in rows {
     invariant parents == stream.returned and stream.rows() == rows[..done]
     invariant every key in stream.keys() { all_keys.has(key) }
-    invariant is_in_order(stream.keys(), is_descending)
+    invariant are_sorted(stream.keys(), is_descending)
     invariant stream.folder.parent_keys()
       == if done == 0 { [] } else { [cells(rows[done - 1], key_columns)] }
     invariant if done == 0 { stream.latest_key is none }
@@ -152,7 +152,7 @@ pub fn streamed(shape: Shape, columns: [Str], rows: [Row], is_descending: Bool) 
   }
 
   proof some_keys_are_sortable(stream.keys(), all_keys)
-  proof keys_in_order_differ(stream.keys(), is_descending)
+  proof sorted_keys_differ(stream.keys(), is_descending)
   if stream.finish() is some(parent) { parents.push(parent) }
   parents
 }
@@ -335,10 +335,10 @@ fn push_sorted(edit stream: Stream, row: Row, is_descending: Bool) -> Record? fa
     or goes_before(latest, next, is_descending)
 
   proved require stream.comes_before == built_in_order(is_descending)
-  proved require is_in_order(stream.keys(), is_descending), is_sortable(stream.keys() + [next])
+  proved require are_sorted(stream.keys(), is_descending), is_sortable(stream.keys() + [next])
   claim succeeds
     == (is_sorted and may_follow(folder.shape, folder.columns, (old stream).rows(), row))
-  claim if succeeds { is_in_order(stream.keys(), is_descending) }
+  claim if succeeds { are_sorted(stream.keys(), is_descending) }
 
   proof if is_sorted { only_the_current_parent_matters(stream, row, is_descending) }
   prove folder.admits(row) == rules.is_well_formed(folder.shape, folder.columns, row)
@@ -373,7 +373,7 @@ spec fn is_sorted_at(rows: [Row], key_columns: [Int], at: Int, is_descending: Bo
 proof fn only_the_current_parent_matters(stream: Stream, row: Row, is_descending: Bool) {
   spec next = stream.folder.key_in(row)
 
-  require is_in_order(stream.keys(), is_descending)
+  require are_sorted(stream.keys(), is_descending)
   require is_sortable(stream.keys() + [next])
   require if stream.latest_key is some(latest) {
     stream.folder.parent_keys() == [next] or goes_before(latest, next, is_descending)
@@ -383,9 +383,9 @@ proof fn only_the_current_parent_matters(stream: Stream, row: Row, is_descending
     == (stream.folder.parent_keys() == [next]
       and contradicts(stream.folder.shape, stream.folder.columns, stream.folder.rows, row))
 
-  keys_in_order_differ(stream.keys(), is_descending)
+  sorted_keys_differ(stream.keys(), is_descending)
   if stream.folder.parent_keys() != [next] {
-    keys_in_order_differ(stream.keys() + [next], is_descending)
+    sorted_keys_differ(stream.keys() + [next], is_descending)
   }
 
   rules.first_keys_are_the_keys(
@@ -398,12 +398,13 @@ spec fn goes_before(a: [Value], b: [Value], is_descending: Bool) -> Bool {
   if is_descending { key_sorts_before(b, a) } else { key_sorts_before(a, b) }
 }
 
-spec fn is_in_order(keys: [List<Value>], is_descending: Bool) -> Bool {
+// Whether each key goes strictly before the next.
+spec fn are_sorted(keys: [List<Value>], is_descending: Bool) -> Bool {
   every at in 1..keys.size { goes_before(keys[at - 1], keys[at], is_descending) }
 }
 
-proof fn keys_in_order_differ(keys: [List<Value>], is_descending: Bool) {
-  require is_in_order(keys, is_descending), is_sortable(keys)
+proof fn sorted_keys_differ(keys: [List<Value>], is_descending: Bool) {
+  require are_sorted(keys, is_descending), is_sortable(keys)
   claim has_no_repeats(keys)
 
   prove every later in 0..keys.size {
@@ -415,7 +416,7 @@ proof fn keys_in_order_differ(keys: [List<Value>], is_descending: Bool) {
 }
 
 proof fn order_reaches(keys: [List<Value>], is_descending: Bool, earlier: Int, later: Int) {
-  require is_in_order(keys, is_descending), is_sortable(keys)
+  require are_sorted(keys, is_descending), is_sortable(keys)
   require 0 <= earlier < later < keys.size
   decreases later
   claim goes_before(keys[earlier], keys[later], is_descending)
