@@ -178,8 +178,8 @@ would to list every row that has a conflict. But after `:out_of_order`, a parent
 already given may be missing that row's children.
 
 ## What's proved
-These hold for any shape and any number of rows. src/rules.stet defines their terms, and
-src/proved.stet has the claims about a whole stream.
+These hold for any shape and any number of rows. src/proved.stet says where each is claimed, and
+src/rules.stet defines their terms.
 - **The records.** `fold` and `Folder.finish` return one record for each key, in order of first
   appearance, with the values that all of its rows have. The same goes for children of every kind at
   any depth, from just their parent's rows. A key that's all null creates nothing. `field`, `list`,

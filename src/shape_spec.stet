@@ -130,7 +130,12 @@ spec fn is_branch(levels: [Level], start: Int) -> Bool {
   }
 }
 
-pub proof fn names_one_slot(shape: Shape, columns: [Str], at: Int) {
+internal proof fn labels_name_one_slot(shape: Shape, columns: [Str], at: Int) {
   require shape.fits(columns), 0 <= at < shape.slots.size
-  claim every other, slot in shape.slots { other == at or slot.name != shape.slots[at].name }
+
+  spec slot = shape.slots[at]
+  claim shape.labels()[at].name == slot.name and shape.labels()[at].kind == slot.kind
+  claim every other, label in shape.labels() { other == at or label.name != slot.name }
+
+  prove every other, sibling in shape.slots { other == at or sibling.name != slot.name }
 }
