@@ -1,4 +1,4 @@
-fn keyed(column: Str) -> Shape { Shape.keyed_by([column]) }
+import /tests/helpers { keyed }
 
 test "each level knows its parent, and where its columns are" {
   shape = keyed("order")

@@ -1,4 +1,4 @@
-fn decimal(digits: Str) -> Value { Value.of_decimal(digits) else panic("not a number") }
+import /tests/helpers { decimal }
 
 // Values of every kind, in the order that they should sort in.
 fn rising() -> List<Value> {

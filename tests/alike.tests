@@ -1,8 +1,7 @@
 // Values that a database calls equal, or that print alike, but that are different values here.
 
 import rowfold { ChildConflict, Folder, RowError, Shape, Stream, Value }
-
-fn decimal(digits: Str) -> Value { Value.of_decimal(digits) else panic("not a number") }
+import ./helpers { decimal }
 
 // Each pair also ties in `ascending`.
 fn ties() -> List<(Value, Value)> {
@@ -51,7 +50,7 @@ test "a Stream refuses a key that ties with the current one, so that can't be sp
   expect stream.finish()?.key == [a]
 }
 
-fn refusal(edit folder: Folder, row: [Value]) -> Text? {
+fn folder_refusal(edit folder: Folder, row: [Value]) -> Text? {
   folder.push(row) catch error { return "{error}" }
   none
 }
@@ -65,12 +64,12 @@ test "a child's two keys get their kinds where they would read the same" {
   shape = Shape.keyed_by(["o"]).child("customer", Shape.keyed_by(["r", "c"]))
   var folder = Folder.new(shape, ["o", "r", "c"])
   folder.push([:int(1), :text("east"), :int(7)])
-  expect refusal(edit folder, [:int(1), :text("east"), Value.of_float(7.0)])
+  expect folder_refusal(edit folder, [:int(1), :text("east"), Value.of_float(7.0)])
     == `rows 1 and 2 give "customer" of parent [1] different keys: ["east", int 7] and ["east", float 7]`
-  expect refusal(edit folder, [:int(1), :text("west"), decimal("7")])
+  expect folder_refusal(edit folder, [:int(1), :text("west"), decimal("7")])
     == `rows 1 and 3 give "customer" of parent [1] different keys: ["east", 7] and ["west", 7]`
   folder.push([:int(2), :text("YWI="), :int(7)])
-  expect refusal(edit folder, [:int(2), :bytes([97, 98]), :int(7)])
+  expect folder_refusal(edit folder, [:int(2), :bytes([97, 98]), :int(7)])
     == `rows 4 and 5 give "customer" of parent [2] different keys: [text "YWI=", 7] and [bytes "YWI=", 7]`
 }
 

@@ -2,10 +2,7 @@
 
 import json
 import rowfold { Shape, Stream, Value }
-
-fn decimal(digits: Str) -> Value {
-  Value.of_decimal(digits) else panic("\"{digits}\" is refused")
-}
+import ./helpers { decimal }
 
 test "a plus, leading zeros and a bare point are read, and written as JSON has them" {
   given = [".50", "-.5", "+5", "007", "5.", "00.10", "-00", "+.5e3", "5.E+03"]

@@ -1,6 +1,10 @@
-// Short ways to write rows and records in tests.
+// Short ways to write values, rows, records and shapes in tests.
 
 import rowfold { Record, Shape, Value }
+
+pub fn decimal(digits: Str) -> Value {
+  Value.of_decimal(digits) else panic("\"{digits}\" is refused")
+}
 
 // Reads a row such as "1 ann -", in which "-" is null.
 pub fn row(line: Str) -> List<Value> {
@@ -31,8 +35,18 @@ fn word(value: Value) -> Text {
   }
 }
 
+pub fn json_of_each(records: [Record]) -> List<Text> { records.map(record => record.json()) }
+
+pub fn keyed(column: Str) -> Shape { Shape.keyed_by([column]) }
+
+// Levels with no children, for a test to nest as it needs.
+pub fn order() -> Shape { keyed("o").field("id", column: "o") }
+pub fn customer() -> Shape { keyed("c").field("name") }
+pub fn item() -> Shape { keyed("i").field("sku") }
+
 pub const order_columns: [Str] = ["order", "customer", "item", "sku", "payment", "cents"]
 
+// A whole order, with its items and payments, for rows that have `order_columns`.
 pub fn order_shape() -> Shape {
   Shape.keyed_by(["order"])
     .field("id", column: "order")
@@ -41,4 +55,5 @@ pub fn order_shape() -> Shape {
     .list("payments", Shape.keyed_by(["payment"]).field("cents"))
 }
 
-pub fn json_of_each(records: [Record]) -> List<Text> { records.map(record => record.json()) }
+// `ascending`, but written like `<=`.
+pub fn not_descending(a: [Value], b: [Value]) -> Bool { not rowfold.descending(a, b) }

@@ -1,7 +1,7 @@
 // A Stream in a caller's own order, which may let ties through, as `<=` does.
 
 import rowfold { Record, RowError, Shape, Stream, Value }
-import ./helpers { row, rows }
+import ./helpers { not_descending, row, rows }
 
 const columns: [Str] = ["k", "i"]
 
@@ -10,7 +10,7 @@ fn shape() -> Shape {
 }
 
 // Returns the JSON of the parent that this row completes, or "" if there is none.
-fn push(edit stream: Stream, cells: [Value]) -> Text { stream.push(cells)?.json() else "" }
+fn push_for_json(edit stream: Stream, cells: [Value]) -> Text { stream.push(cells)?.json() else "" }
 
 fn lowercased(key: [Value]) -> Text {
   :text(name) = key[0] else panic("the key is a name")
@@ -19,7 +19,6 @@ fn lowercased(key: [Value]) -> Text {
 
 fn name_is_less(a: [Value], b: [Value]) -> Bool { lowercased(a) < lowercased(b) }
 fn name_is_at_most(a: [Value], b: [Value]) -> Bool { lowercased(a) <= lowercased(b) }
-fn not_descending(a: [Value], b: [Value]) -> Bool { not rowfold.descending(a, b) }
 fn differs(a: [Value], b: [Value]) -> Bool { a != b }
 
 test "names that tie are refused, whether the order is written with <= or with <" {
@@ -29,37 +28,41 @@ test "names that tie are refused, whether the order is written with <= or with <
     Stream.new(shape(), columns, name_is_less)
   }
 
-  expect push(edit stream, row("Bo 1")) == ""
-  expect push(edit stream, row("bo 2")) fails RowError.out_of_order(2, [:text("bo")], [:text("Bo")])
-  expect push(edit stream, row("Bo 3")) == ""
-  expect push(edit stream, row("Cy 4")) == `{"k":"Bo","items":[{"i":1},{"i":3}]}`
+  expect push_for_json(edit stream, row("Bo 1")) == ""
+  expect push_for_json(edit stream, row("bo 2")) fails :out_of_order(
+    2,
+    [:text("bo")],
+    [:text("Bo")],
+  )
+  expect push_for_json(edit stream, row("Bo 3")) == ""
+  expect push_for_json(edit stream, row("Cy 4")) == `{"k":"Bo","items":[{"i":1},{"i":3}]}`
   expect stream.finish()?.json() == `{"k":"Cy","items":[{"i":4}]}`
 }
 
 test "so are decimals that tie in an order like <=" {
   (short, long) = (try Value.of_decimal("1.0"), try Value.of_decimal("1.00"))
   var stream = Stream.new(shape(), columns, not_descending)
-  expect push(edit stream, [short, :int(1)]) == ""
-  expect push(edit stream, [long, :int(2)]) fails :out_of_order(2, _, _)
-  expect push(edit stream, [short, :int(3)]) == ""
+  expect push_for_json(edit stream, [short, :int(1)]) == ""
+  expect push_for_json(edit stream, [long, :int(2)]) fails :out_of_order(2, _, _)
+  expect push_for_json(edit stream, [short, :int(3)]) == ""
   expect stream.finish()?.json() == `{"k":1.0,"items":[{"i":1},{"i":3}]}`
 }
 
 test "an order like <= takes the same key and a later one, and refuses an earlier one" {
   var stream = Stream.new(shape(), columns, not_descending)
-  expect push(edit stream, row("1 1")) == ""
-  expect push(edit stream, row("1 2")) == ""
-  expect push(edit stream, row("2 3")) == `{"k":1,"items":[{"i":1},{"i":2}]}`
-  expect push(edit stream, row("1 4")) fails RowError.out_of_order(4, [:int(1)], [:int(2)])
-  expect push(edit stream, row("3 5")) == `{"k":2,"items":[{"i":3}]}`
+  expect push_for_json(edit stream, row("1 1")) == ""
+  expect push_for_json(edit stream, row("1 2")) == ""
+  expect push_for_json(edit stream, row("2 3")) == `{"k":1,"items":[{"i":1},{"i":2}]}`
+  expect push_for_json(edit stream, row("1 4")) fails :out_of_order(4, [:int(1)], [:int(2)])
+  expect push_for_json(edit stream, row("3 5")) == `{"k":2,"items":[{"i":3}]}`
   expect stream.finish()?.json() == `{"k":3,"items":[{"i":5}]}`
 }
 
 test "!= ties every pair of keys, so it never gets past the first parent" {
   var stream = Stream.new(shape(), columns, differs)
-  expect push(edit stream, row("1 1")) == ""
-  expect push(edit stream, row("2 2")) fails RowError.out_of_order(2, [:int(2)], [:int(1)])
-  expect push(edit stream, row("1 3")) == ""
+  expect push_for_json(edit stream, row("1 1")) == ""
+  expect push_for_json(edit stream, row("2 2")) fails :out_of_order(2, [:int(2)], [:int(1)])
+  expect push_for_json(edit stream, row("1 3")) == ""
   expect stream.finish()?.json() == `{"k":1,"items":[{"i":1},{"i":3}]}`
 }
 
@@ -88,10 +91,10 @@ test "an order that goes round in a circle splits a parent that fold keeps whole
   ]
 
   var stream = Stream.new(listed, columns, as_numbers_or_bytes)
-  expect push(edit stream, given[0]) == ""
-  expect push(edit stream, given[1]) == `{"k":"9","items":[1]}`
-  expect push(edit stream, given[2]) == `{"k":"10","items":[2]}`
-  expect push(edit stream, given[3]) == `{"k":"1a","items":[3]}`
+  expect push_for_json(edit stream, given[0]) == ""
+  expect push_for_json(edit stream, given[1]) == `{"k":"9","items":[1]}`
+  expect push_for_json(edit stream, given[2]) == `{"k":"10","items":[2]}`
+  expect push_for_json(edit stream, given[3]) == `{"k":"1a","items":[3]}`
   expect stream.finish()?.json() == `{"k":"9","items":[4]}`
 
   parents = rowfold.fold(listed, columns, given)

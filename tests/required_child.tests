@@ -1,13 +1,9 @@
 // Single children that can't be absent.
 
 import rowfold { ChildConflict, Folder, Record, RowError, Shape, Stream }
-import ./helpers { json_of_each, row, rows }
+import ./helpers { customer, item, json_of_each, order, row, rows }
 
 const columns: [Str] = ["o", "c", "name", "i", "sku"]
-
-fn order() -> Shape { Shape.keyed_by(["o"]).field("id", column: "o") }
-fn customer() -> Shape { Shape.keyed_by(["c"]).field("name") }
-fn item() -> Shape { Shape.keyed_by(["i"]).field("sku") }
 
 fn shape() -> Shape {
   order().required_child("customer", customer()).list("items", item())

@@ -1,23 +1,21 @@
 // Shapes that are refused, and what their messages say.
 
 import rowfold { Folder, Shape, ShapeError, Stream }
-import ./helpers { json_of_each, row, rows }
+import ./helpers { json_of_each, keyed, row, rows }
 
 // The message that a shape is refused with, or none if it's accepted.
-fn refusal(shape: Shape, columns: [Str]) -> Text? {
+fn shape_refusal(shape: Shape, columns: [Str]) -> Text? {
   _ = Folder.new(shape, columns) catch error { return "{error}" }
   none
 }
 
-fn keyed(column: Str) -> Shape { Shape.keyed_by([column]) }
-
 test "a single child is called a child, and so is a list" {
   keyless = Shape.keyed_by([])
-  expect refusal(keyed("o").child("customer", keyless), ["o"])
+  expect shape_refusal(keyed("o").child("customer", keyless), ["o"])
     == `the child "customer" has no key columns`
-  expect refusal(keyed("o").list("items", keyed("i").list("tags", keyless)), ["o", "i"])
+  expect shape_refusal(keyed("o").list("items", keyed("i").list("tags", keyless)), ["o", "i"])
     == `the child "items.tags" has no key columns`
-  expect refusal(keyed("o").field("o").child("o", keyed("c")), ["o", "c"])
+  expect shape_refusal(keyed("o").field("o").child("o", keyed("c")), ["o", "c"])
     == `the top level has two fields or children named "o"`
 }
 
@@ -43,21 +41,21 @@ test "a message about a shape is the same whatever the kinds of its children" {
     ),
   )
 
-  expect refusal(with_child(keyed("o"), outer, "a", level), ["o"]) == message
+  expect shape_refusal(with_child(keyed("o"), outer, "a", level), ["o"]) == message
 }
 
 test "a level's faults come in the order key, names, key columns, fields and then children" {
   columns: List<Str> = ["o", "d", "d"]
   keyless = Shape.keyed_by([])
-  expect refusal(keyless.field("a", column: "x").field("a", column: "x"), columns)
+  expect shape_refusal(keyless.field("a", column: "x").field("a", column: "x"), columns)
     == "the top level has no key columns"
-  expect refusal(keyed("y").field("a", column: "x").field("a", column: "x"), columns)
+  expect shape_refusal(keyed("y").field("a", column: "x").field("a", column: "x"), columns)
     == `the top level has two fields or children named "a"`
-  expect refusal(keyed("d").field("a", column: "x").list("c", keyless), columns)
+  expect shape_refusal(keyed("d").field("a", column: "x").list("c", keyless), columns)
     == `the rows have more than one column named "d"`
-  expect refusal(keyed("o").field("a", column: "x").list("c", keyless), columns)
+  expect shape_refusal(keyed("o").field("a", column: "x").list("c", keyless), columns)
     == `the rows have no column named "x"`
-  expect refusal(keyed("o").field("a", column: "o").list("c", keyless), columns)
+  expect shape_refusal(keyed("o").field("a", column: "o").list("c", keyless), columns)
     == `the child "c" has no key columns`
 }
 
@@ -71,9 +69,9 @@ fn shop_order(item_key: [Str], customer_key: [Str]) -> Shape {
 }
 
 test "a child's key can't have both its own columns and those of a key above it" {
-  expect refusal(shop_order(["o", "shop", "line"], ["shop", "c"]), shop_columns)
+  expect shape_refusal(shop_order(["o", "shop", "line"], ["shop", "c"]), shop_columns)
     == `the child "items" repeats the key column "o" of a level above it, so leave that out`
-  expect refusal(shop_order(["line"], ["shop", "c"]), shop_columns)
+  expect shape_refusal(shop_order(["line"], ["shop", "c"]), shop_columns)
     == `the child "customer" repeats the key column "shop" of a level above it, so leave that out`
 }
 
@@ -95,9 +93,10 @@ test "with those left out, an order gets no child that it doesn't have" {
 test "that goes for any level above, and any other fault in the shape is reported first" {
   columns: List<Str> = ["o", "i", "n", "tag"]
   shape = keyed("o").list("items", keyed("i").value_list("tags", "tag", keyed_by: ["n", "o"]))
-  expect refusal(shape, columns)
+  expect shape_refusal(shape, columns)
     == `the child "items.tags" repeats the key column "o" of a level above it, so leave that out`
-  expect refusal(shape.list("notes", keyed("x")), columns) == `the rows have no column named "x"`
+  expect shape_refusal(shape.list("notes", keyed("x")), columns)
+    == `the rows have no column named "x"`
 }
 
 test "a child may be keyed only from above, and siblings may share key columns" {

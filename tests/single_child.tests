@@ -4,13 +4,10 @@ import json { Json }
 import rowfold {
   ChildConflict, Conflict, Folder, Record, RowError, Shape, ShapeError, Stream, Value,
 }
-import ./helpers { json_of_each, row, rows }
+import ./helpers { customer, item, json_of_each, order, row, rows }
 
 const columns: [Str] = ["o", "c", "name", "i", "sku"]
 
-fn order() -> Shape { Shape.keyed_by(["o"]).field("id", column: "o") }
-fn customer() -> Shape { Shape.keyed_by(["c"]).field("name") }
-fn item() -> Shape { Shape.keyed_by(["i"]).field("sku") }
 fn shape() -> Shape { order().child("customer", customer()).list("items", item()) }
 
 fn orders(lines: [Str]) -> List<Record> { rowfold.fold(shape(), columns, rows(lines)) }

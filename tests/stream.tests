@@ -2,17 +2,19 @@ import rowfold { RowError, Shape, Stream, Value }
 import ./helpers { order_columns, order_shape, outline, row }
 
 // Returns the outline of the parent that this row completes, or "" if there is none.
-fn push(edit stream: Stream, line: Str) -> Text { outline([stream.push(row(line)) else return ""]) }
+fn push_for_outline(edit stream: Stream, line: Str) -> Text {
+  outline([stream.push(row(line)) else return ""])
+}
 
-fn finish(take stream: Stream) -> Text { outline([stream.finish() else return ""]) }
+fn finish_for_outline(take stream: Stream) -> Text { outline([stream.finish() else return ""]) }
 
 test "a parent is handed back as soon as the next one begins" {
   var stream = Stream.new(order_shape(), order_columns)
-  expect push(edit stream, "9 ann 11 bolt 70 500") == ""
-  expect push(edit stream, "9 ann 10 nut 70 500") == ""
-  expect push(edit stream, "10 bo 10 cog - -") == "9 ann [11 bolt, 10 nut] [500]"
-  expect push(edit stream, "11 cy - - - -") == "10 bo [10 cog] []"
-  expect finish(stream) == "11 cy [] []"
+  expect push_for_outline(edit stream, "9 ann 11 bolt 70 500") == ""
+  expect push_for_outline(edit stream, "9 ann 10 nut 70 500") == ""
+  expect push_for_outline(edit stream, "10 bo 10 cog - -") == "9 ann [11 bolt, 10 nut] [500]"
+  expect push_for_outline(edit stream, "11 cy - - - -") == "10 bo [10 cog] []"
+  expect finish_for_outline(stream) == "11 cy [] []"
 }
 
 test "a stream with no rows has no parent" {
@@ -21,11 +23,15 @@ test "a stream with no rows has no parent" {
 
 test "a parent that is out of order is refused, whether or not it has been seen" {
   var stream = Stream.new(order_shape(), order_columns)
-  _ = push(edit stream, "1 ann - - - -")
-  _ = push(edit stream, "3 cy - - - -")
-  expect push(edit stream, "1 ann 10 nut - -") fails RowError.out_of_order(3, [:int(1)], [:int(3)])
-  expect push(edit stream, "2 bo - - - -") fails RowError.out_of_order(4, [:int(2)], [:int(3)])
-  expect finish(stream) == "3 cy [] []"
+  _ = push_for_outline(edit stream, "1 ann - - - -")
+  _ = push_for_outline(edit stream, "3 cy - - - -")
+  expect push_for_outline(edit stream, "1 ann 10 nut - -") fails :out_of_order(
+    3,
+    [:int(1)],
+    [:int(3)],
+  )
+  expect push_for_outline(edit stream, "2 bo - - - -") fails :out_of_order(4, [:int(2)], [:int(3)])
+  expect finish_for_outline(stream) == "3 cy [] []"
   expect "{RowError.out_of_order(4, row("2"), row("3"))}"
     == "row 4 is out of order: parent [2] can't follow [3]"
 }
@@ -45,28 +51,28 @@ test "one stray high key makes a stream refuse the rows after it, until they rea
 
 test "a refused row doesn't end the parent, and rows are numbered across parents" {
   var stream = Stream.new(order_shape(), order_columns)
-  _ = push(edit stream, "1 ann - - - -")
-  _ = push(edit stream, "2 bo - - - -")
-  expect push(edit stream, "3 cy") fails :wrong_width(3, 6, 2)
-  expect push(edit stream, "- - 10 nut - -") fails :null_parent_key(4)
-  expect push(edit stream, "2 cy 10 nut - -") fails :conflict(rowfold.Conflict {
+  _ = push_for_outline(edit stream, "1 ann - - - -")
+  _ = push_for_outline(edit stream, "2 bo - - - -")
+  expect push_for_outline(edit stream, "3 cy") fails :wrong_width(3, 6, 2)
+  expect push_for_outline(edit stream, "- - 10 nut - -") fails :null_parent_key(4)
+  expect push_for_outline(edit stream, "2 cy 10 nut - -") fails :conflict(rowfold.Conflict {
     first_row: 2,
     row: 5,
     ..,
   })
 
-  expect push(edit stream, "2 bo 11 cog - -") == ""
-  expect finish(stream) == "2 bo [11 cog] []"
+  expect push_for_outline(edit stream, "2 bo 11 cog - -") == ""
+  expect finish_for_outline(stream) == "2 bo [11 cog] []"
 }
 
 test "a stream can be descending, with nulls first" {
   var stream =
     Stream.new(Shape.keyed_by(["a", "b"]).field("a").field("b"), ["a", "b"], rowfold.descending)
-  expect push(edit stream, "- 1") == ""
-  expect push(edit stream, "2 0") == "- 1"
-  expect push(edit stream, "1 9") == "2 0"
-  expect push(edit stream, "1 9") == ""
-  expect push(edit stream, "1 10") fails :out_of_order(5, _, _)
+  expect push_for_outline(edit stream, "- 1") == ""
+  expect push_for_outline(edit stream, "2 0") == "- 1"
+  expect push_for_outline(edit stream, "1 9") == "2 0"
+  expect push_for_outline(edit stream, "1 9") == ""
+  expect push_for_outline(edit stream, "1 10") fails :out_of_order(5, _, _)
 }
 
 fn ignoring_case(a: [Value], b: [Value]) -> Bool {
@@ -75,9 +81,9 @@ fn ignoring_case(a: [Value], b: [Value]) -> Bool {
 
 test "a stream can follow the database's collation, and refuses different keys that tie in it" {
   var stream = Stream.new(Shape.keyed_by(["name"]).field("name"), ["name"], ignoring_case)
-  expect push(edit stream, "ann") == ""
-  expect push(edit stream, "Bo") == "ann"
-  expect push(edit stream, "bo") fails :out_of_order(3, _, _)
+  expect push_for_outline(edit stream, "ann") == ""
+  expect push_for_outline(edit stream, "Bo") == "ann"
+  expect push_for_outline(edit stream, "bo") fails :out_of_order(3, _, _)
 }
 
 // SQLite stores a whole number in a `decimal(3, 1)` column as an integer, and any other as a real.

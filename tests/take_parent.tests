@@ -1,14 +1,11 @@
 // Taking a Stream's current parent, and going on with that Stream.
 
 import rowfold { Conflict, RowError, Shape, Stream, Value }
-import ./helpers { row }
+import ./helpers { customer, item, not_descending, order, row }
 
 const columns: [Str] = ["o", "i", "sku"]
 
-fn order() -> Shape { Shape.keyed_by(["o"]).field("id", column: "o") }
-fn shape() -> Shape { order().list("items", Shape.keyed_by(["i"]).field("sku")) }
-
-fn at_most(a: [Value], b: [Value]) -> Bool { not rowfold.descending(a, b) }
+fn shape() -> Shape { order().list("items", item()) }
 
 test "a parent that was taken isn't returned again when the next one begins" {
   var stream = Stream.new(shape(), columns)
@@ -51,9 +48,7 @@ test "parents can be taken from a descending stream" {
 }
 
 test "a taken parent has its children of every kind, and nothing from a refused row" {
-  nested = order()
-    .required_child("customer", Shape.keyed_by(["c"]).field("name"))
-    .value_list("tags", column: "tag")
+  nested = order().required_child("customer", customer()).value_list("tags", column: "tag")
 
   var stream = Stream.new(nested, ["o", "c", "name", "tag"])
   expect stream.push(row("1 7 Ann gift")) is none
@@ -68,7 +63,7 @@ test "a row of a taken parent is refused, whether it's new, a repeat or a confli
   var stream = match each(0..3) {
     0 => Stream.new(shape(), columns)
     1 => Stream.new(shape(), columns, rowfold.descending)
-    else => Stream.new(shape(), columns, at_most)
+    else => Stream.new(shape(), columns, not_descending)
   }
 
   expect stream.push(row("1 10 nut")) is none

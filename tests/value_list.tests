@@ -1,11 +1,9 @@
 // Lists of plain values.
 
 import rowfold { Conflict, Folder, Record, Shape, ShapeError, Stream }
-import ./helpers { json_of_each, outline, row, rows }
+import ./helpers { json_of_each, order, outline, row, rows }
 
 const columns: [Str] = ["o", "p", "cents", "tag"]
-
-fn order() -> Shape { Shape.keyed_by(["o"]).field("id", column: "o") }
 
 fn shape() -> Shape {
   order().value_list("paid", column: "cents", keyed_by: ["p"]).value_list("tags", column: "tag")
