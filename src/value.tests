@@ -87,10 +87,6 @@ test "decimals sort by their exact size, however they are written" {
   }
 }
 
-test "a decimal that isn't a number is refused" {
-  expect Value.of_decimal(each("", "1,5", " 1", "NaN", "1e9999999999999999")) is none
-}
-
 test "a key is sorted by its first column that differs" {
   expect ascending([:int(1), :int(9)], [:int(2), :int(0)])
   expect ascending([:int(1), :int(9)], [:int(1), :null])

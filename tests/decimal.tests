@@ -23,7 +23,7 @@ test "two spellings of one decimal are one parent, but another digit makes anoth
 }
 
 test "anything else is refused" {
-  expect Value.of_decimal(each("", ".", "-", "+", "+-5", ".e3", " 5", "1,5")) is none
+  expect Value.of_decimal(each("", ".", "-", "+", "+-5", ".e3", " 1", " 5", "1,5")) is none
   expect Value.of_decimal(each("NaN", "Infinity", "1e9999999999999999", "+.5e9999999999999999"))
     is none
   expect Value.of_decimal(each("1e1000000000000000", "1.2.3", "5e+")) is none

@@ -21,6 +21,13 @@ fn name_is_less(a: [Value], b: [Value]) -> Bool { lowercased(a) < lowercased(b) 
 fn name_is_at_most(a: [Value], b: [Value]) -> Bool { lowercased(a) <= lowercased(b) }
 fn differs(a: [Value], b: [Value]) -> Bool { a != b }
 
+test "a stream can follow the database's collation, and refuses different keys that tie in it" {
+  var stream = Stream.new(Shape.keyed_by(["name"]).field("name"), ["name"], name_is_less)
+  expect push_for_json(edit stream, row("ann")) == ""
+  expect push_for_json(edit stream, row("Bo")) == `{"name":"ann"}`
+  expect push_for_json(edit stream, row("bo")) fails :out_of_order(3, _, _)
+}
+
 test "names that tie are refused, whether the order is written with <= or with <" {
   var stream = if each(true, false) {
     Stream.new(shape(), columns, name_is_at_most)

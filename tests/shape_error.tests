@@ -1,12 +1,72 @@
-// Shapes that are refused, and what their messages say.
+// Shapes that are refused, what their messages say, and those like them that are accepted.
 
 import rowfold { Folder, Shape, ShapeError, Stream }
-import ./helpers { json_of_each, keyed, row, rows }
+import ./helpers { customer, item, json_of_each, keyed, order, row, rows }
 
 // The message that a shape is refused with, or none if it's accepted.
 fn shape_refusal(shape: Shape, columns: [Str]) -> Text? {
   _ = Folder.new(shape, columns) catch error { return "{error}" }
   none
+}
+
+test "a column that the rows don't have is refused" {
+  expect Folder.new(keyed("ID"), ["id"]) fails :unknown_column("ID")
+  named = keyed("id").field("name", column: "n")
+  expect Folder.new(named, ["id", "name"]) fails :unknown_column("n")
+  expect Folder.new(keyed("id").list("items", keyed("item")), ["id"]) fails :unknown_column("item")
+}
+
+test "two columns may share a name, unless the shape uses it" {
+  expect Folder.new(keyed("order"), ["id", "order", "id"]) succeeds
+  expect Folder.new(keyed("id"), ["id", "order", "id"]) fails :ambiguous_column("id")
+}
+
+test "a level can't use one name twice, but another level can use it again" {
+  child = keyed("id").field("id")
+  expect Folder.new(child.field("id"), ["id"]) fails :repeated_name([], "id")
+  expect Folder.new(child.list("id", child), ["id"]) fails :repeated_name([], "id")
+  expect Folder.new(child.list("a", child).list("a", child), ["id"]) fails :repeated_name([], "a")
+  expect Folder.new(child.list("a", child.list("a", child)), ["id"]) succeeds
+}
+
+test "every level needs a key" {
+  keyless = Shape.keyed_by([])
+  expect Folder.new(keyless, ["id"]) fails :empty_key([])
+  nested = keyed("id").list("items", keyed("id").list("tags", keyless))
+  expect Folder.new(nested, ["id"]) fails :empty_key(["items", "tags"])
+}
+
+test "an error says what to mend" {
+  expect "{ShapeError.unknown_column("n")}" == `the rows have no column named "n"`
+  expect "{ShapeError.ambiguous_column("id")}" == `the rows have more than one column named "id"`
+  expect "{ShapeError.repeated_name([], "a")}"
+    == `the top level has two fields or children named "a"`
+  expect "{ShapeError.empty_key(["items", "tags"])}" == `the child "items.tags" has no key columns`
+}
+
+test "a bad single child gets the errors that a list does" {
+  columns: List<Str> = ["o", "c", "name", "i", "sku"]
+  with_items = order().child("customer", customer()).list("items", item())
+  expect Folder.new(order().child("id", customer()), columns) fails :repeated_name([], "id")
+  expect Folder.new(with_items.child("items", item()), columns) fails :repeated_name([], "items")
+
+  keyless = order().child("customer", Shape.keyed_by([]))
+  expect Folder.new(keyless, columns) fails :empty_key(["customer"])
+
+  with_age = order().child("customer", customer().field("age"))
+  expect Folder.new(with_age, columns) fails :unknown_column("age")
+}
+
+test "a bad list of values gets the errors that any list does" {
+  columns: List<Str> = ["o", "p", "cents", "tag"]
+  expect Folder.new(order().value_list("labels", "label"), columns) fails :unknown_column("label")
+  expect Folder.new(order().value_list("tag", keyed_by: ["q"]), columns) fails :unknown_column("q")
+  expect Folder.new(order().value_list("tag"), ["o", "tag", "tag"]) fails :ambiguous_column("tag")
+  expect Folder.new(order().value_list("tag", keyed_by: []), columns) fails :empty_key(["tag"])
+  expect Folder.new(order().value_list("id", "tag"), columns) fails :repeated_name([], "id")
+
+  with_tags = order().value_list("paid", "cents", keyed_by: ["p"]).value_list("tags", "tag")
+  expect Folder.new(with_tags.list("tags", order()), columns) fails :repeated_name([], "tags")
 }
 
 test "a single child is called a child, and so is a list" {

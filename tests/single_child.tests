@@ -1,9 +1,7 @@
 // Single children, which may be absent.
 
 import json { Json }
-import rowfold {
-  ChildConflict, Conflict, Folder, Record, RowError, Shape, ShapeError, Stream, Value,
-}
+import rowfold { ChildConflict, Conflict, Folder, Record, RowError, Shape, Stream, Value }
 import ./helpers { customer, item, json_of_each, order, row, rows }
 
 const columns: [Str] = ["o", "c", "name", "i", "sku"]
@@ -113,23 +111,4 @@ test "a Stream settles each parent's child afresh" {
   expect stream.push(row("1 8 Bo - -")) fails :out_of_order(4, _, _)
   expect stream.push(row("3 8 Bo - -"))?.json() == `{"id":2,"customer":null,"items":[]}`
   expect stream.finish()?.json() == `{"id":3,"customer":{"name":"Bo"},"items":[]}`
-}
-
-test "a bad single child gets the errors that a list does" {
-  expect Folder.new(order().child("id", customer()), columns) fails ShapeError.repeated_name(
-    [],
-    "id",
-  )
-  expect Folder.new(shape().child("items", item()), columns) fails ShapeError.repeated_name(
-    [],
-    "items",
-  )
-  expect Folder.new(
-    order().child("customer", Shape.keyed_by([])),
-    columns,
-  ) fails ShapeError.empty_key(["customer"])
-  expect Folder.new(
-    order().child("customer", customer().field("age")),
-    columns,
-  ) fails ShapeError.unknown_column("age")
 }

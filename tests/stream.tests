@@ -75,17 +75,6 @@ test "a stream can be descending, with nulls first" {
   expect push_for_outline(edit stream, "1 10") fails :out_of_order(5, _, _)
 }
 
-fn ignoring_case(a: [Value], b: [Value]) -> Bool {
-  a[0] is :text(left) and b[0] is :text(right) and left.lower_ascii() < right.lower_ascii()
-}
-
-test "a stream can follow the database's collation, and refuses different keys that tie in it" {
-  var stream = Stream.new(Shape.keyed_by(["name"]).field("name"), ["name"], ignoring_case)
-  expect push_for_outline(edit stream, "ann") == ""
-  expect push_for_outline(edit stream, "Bo") == "ann"
-  expect push_for_outline(edit stream, "bo") fails :out_of_order(3, _, _)
-}
-
 // SQLite stores a whole number in a `decimal(3, 1)` column as an integer, and any other as a real.
 // These are the rows that it gives for `select size from shoes order by size`.
 test "a stream takes a sorted column that holds both ints and floats" {

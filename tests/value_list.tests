@@ -1,6 +1,6 @@
 // Lists of plain values.
 
-import rowfold { Conflict, Folder, Record, Shape, ShapeError, Stream }
+import rowfold { Conflict, Folder, Record, Shape, Stream }
 import ./helpers { json_of_each, order, outline, row, rows }
 
 const columns: [Str] = ["o", "p", "cents", "tag"]
@@ -59,29 +59,4 @@ test "a list of values isn't found as another kind, nor another kind as one" {
   expect record.list("paid") is none and record.field("paid") is none
   expect record.value_list(each("id", "payments", "cents", "other")) is none
   expect outline(try record.list("payments")) == "500"
-}
-
-test "a bad list of values gets the errors that any list does" {
-  expect Folder.new(
-    order().value_list("labels", column: "label"),
-    columns,
-  ) fails ShapeError.unknown_column("label")
-  expect Folder.new(
-    order().value_list("tag", keyed_by: ["q"]),
-    columns,
-  ) fails ShapeError.unknown_column("q")
-  expect Folder.new(order().value_list("tag"), [
-    "o", "tag", "tag",
-  ]) fails ShapeError.ambiguous_column("tag")
-  expect Folder.new(order().value_list("tag", keyed_by: []), columns) fails ShapeError.empty_key([
-    "tag",
-  ])
-  expect Folder.new(
-    order().value_list("id", column: "tag"),
-    columns,
-  ) fails ShapeError.repeated_name([], "id")
-  expect Folder.new(shape().list("tags", order()), columns) fails ShapeError.repeated_name(
-    [],
-    "tags",
-  )
 }
