@@ -73,7 +73,7 @@ test "a child's two keys get their kinds where they would read the same" {
     == `rows 4 and 5 give "customer" of parent [2] different keys: [text "YWI=", 7] and [bytes "YWI=", 7]`
 }
 
-test "so do those of two parents, but not a taken parent's own key" {
+test "two parents' keys get their kinds where they would read the same, but a taken key doesn't" {
   var stream = Stream.new(Shape.keyed_by(["id"]), ["id"])
   _ = stream.push([:int(1)])
   expect stream_refusal(edit stream, [Value.of_float(1.0)])

@@ -22,7 +22,7 @@ test "two spellings of one decimal are one parent, but another digit makes anoth
   expect stream.finish()?.key == given[1]
 }
 
-test "anything else is refused" {
+test "text that isn't a number, or whose exponent is too long, is refused as a decimal" {
   expect Value.of_decimal(each("", ".", "-", "+", "+-5", ".e3", " 1", " 5", "1,5")) is none
   expect Value.of_decimal(each("NaN", "Infinity", "1e9999999999999999", "+.5e9999999999999999"))
     is none

@@ -51,7 +51,7 @@ test "fold keeps every parent and child of a long join, in order" {
   expect_every_order(rowfold.fold(order_shape(), order_columns, joined_rows()))
 }
 
-test "so does a Stream" {
+test "a Stream keeps every parent and child of a long join, in order" {
   var stream = Stream.new(order_shape(), order_columns), orders = List<Record>()
   for row in joined_rows() {
     if stream.push(row) is some(order) { orders.push(order) }

@@ -40,7 +40,7 @@ test "numbers of any kinds sort by their size" (a: Int, b: Int) {
   expect_order_by_size(numbers_near(a) + numbers_near(b))
 }
 
-test "so do those where floats run out of fractions and of whole numbers, and where ints end" {
+test "numbers sort by size where floats run out of fractions or whole numbers, and where ints end" {
   edge = each(0, 1 << 50, 1 << 52, 1 << 53, 1 << 62, Int.max_value())
   expect_order_by_size(numbers_near(edge) + numbers_near(-edge))
 }

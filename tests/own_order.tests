@@ -46,7 +46,7 @@ test "names that tie are refused, whether the order is written with <= or with <
   expect stream.finish()?.json() == `{"k":"Cy","items":[{"i":4}]}`
 }
 
-test "so are decimals that tie in an order like <=" {
+test "decimals that tie are refused in an order like <=" {
   (short, long) = (try Value.of_decimal("1.0"), try Value.of_decimal("1.00"))
   var stream = Stream.new(shape(), columns, not_descending)
   expect push_for_json(edit stream, [short, :int(1)]) == ""
@@ -158,7 +158,7 @@ fn by_rank(a: [Value], b: [Value], ranks: [Rank; 4], lets_ties_through: Bool) ->
   if lets_ties_through { left <= right } else { left < right }
 }
 
-test "<= gives just what < does, and each parent comes whole" (
+test "an order like <= gives just what one like < does, and each parent comes whole" (
   keys: List<Key>,
   ranks: [Rank; 4],
   some_takes: List<Index>,

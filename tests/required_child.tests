@@ -13,7 +13,7 @@ fn folded(nesting: Shape, lines: [Str]) -> List<Record> {
   rowfold.fold(nesting, columns, rows(lines))
 }
 
-test "a row that lacks the child ends no parent, and is reported so even if it's out of order" {
+test "a row that lacks a required child ends no parent, and is reported so even if out of order" {
   var stream = Stream.new(shape(), columns)
   expect stream.push(row("1 7 Ann 10 nut")) is none
   expect stream.push(row("2 - - 11 bolt")) fails :missing_child(2, ["customer"], [[:int(2)]])
@@ -90,7 +90,7 @@ test "of two missing children, the one in or below the earlier child is reported
   expect folded(items_last, ["1 - - 10 -"]) fails RowError.missing_child(1, ["customer"], _)
 }
 
-test "the message gives the way to the child" {
+test "the message for a missing child gives the way to it" {
   expect "{RowError.missing_child(6, ["items", "product"], rows(["3", "12"]))}"
     == `row 6 lacks the required "product" of parent [3], items [12]`
 }

@@ -36,7 +36,7 @@ test "every level needs a key" {
   expect Folder.new(nested, ["id"]) fails :empty_key(["items", "tags"])
 }
 
-test "an error says what to mend" {
+test "a ShapeError's message says what to mend" {
   expect "{ShapeError.unknown_column("n")}" == `the rows have no column named "n"`
   expect "{ShapeError.ambiguous_column("id")}" == `the rows have more than one column named "id"`
   expect "{ShapeError.repeated_name([], "a")}"
@@ -69,7 +69,7 @@ test "a bad list of values gets the errors that any list does" {
   expect Folder.new(with_tags.list("tags", order()), columns) fails :repeated_name([], "tags")
 }
 
-test "a single child is called a child, and so is a list" {
+test "a message about a shape calls a single child a child, and a list too" {
   keyless = Shape.keyed_by([])
   expect shape_refusal(keyed("o").child("customer", keyless), ["o"])
     == `the child "customer" has no key columns`
@@ -135,14 +135,14 @@ test "a child's key can't have both its own columns and those of a key above it"
     == `the child "customer" repeats the key column "shop" of a level above it, so leave that out`
 }
 
-test "each way of folding refuses that shape, even with no rows" {
+test "each way of folding refuses a key that repeats a column from above, even with no rows" {
   shape = shop_order(["o", "shop", "line"], ["shop", "c"])
   expect rowfold.fold(shape, shop_columns, []) fails ShapeError.repeated_key_column(["items"], "o")
   expect Folder.new(shape, shop_columns) fails :repeated_key_column(["items"], "o")
   expect Stream.new(shape, shop_columns) fails :repeated_key_column(["items"], "o")
 }
 
-test "with those left out, an order gets no child that it doesn't have" {
+test "with its key columns left out of its children's keys, an order gets no blank child" {
   var folder = Folder.new(shop_order(["line"], ["c"]), shop_columns)
   folder.push(row("5 1 1 nut 7 Ann"))
   expect folder.push(row("5 2 - - - -")) fails :missing_child(2, ["customer"], _)
@@ -150,7 +150,7 @@ test "with those left out, an order gets no child that it doesn't have" {
     == [`{"id":1,"items":[{"sku":"nut"}],"customer":{"name":"Ann"}}`]
 }
 
-test "that goes for any level above, and any other fault in the shape is reported first" {
+test "a key can't repeat a column from any level above, and any other fault is reported first" {
   columns: List<Str> = ["o", "i", "n", "tag"]
   shape = keyed("o").list("items", keyed("i").value_list("tags", "tag", keyed_by: ["n", "o"]))
   expect shape_refusal(shape, columns)

@@ -41,7 +41,7 @@ test "a single child is an object, or null if it's absent" {
   expect folded[1].list("customer") is none and folded[1].value_list("customer") is none
 }
 
-test "another key is refused even if the fields match, and another field is a conflict" {
+test "a single child's other key is refused though its fields match, and another field conflicts" {
   var folder = Folder.new(shape(), columns)
   folder.push(row("1 7 Ann 10 nut"))
   expect folder.push(row("1 8 Ann 11 bolt")) fails :different_child(eight)
@@ -73,7 +73,7 @@ test "an absent child stays absent, and that's reported before a later list's co
       == `rows 1 and 2 give "customer" of parent [1] different keys: [null] and [7]`
 }
 
-test "an earlier list's conflict is reported first, and that list comes first in JSON" {
+test "a list before a single child has its conflict reported first, and comes first in JSON" {
   items_first = Shape.keyed_by(["o"]).list("items", item()).child("customer", customer()).field("o")
   given = rows(["1 - - 10 nut", "1 7 Ann 10 bolt"])
   expect rowfold.fold(items_first, columns, given) fails RowError.conflict(Conflict {
@@ -85,7 +85,7 @@ test "an earlier list's conflict is reported first, and that list comes first in
     == [`{"o":1,"items":[{"sku":"nut"}],"customer":null}`]
 }
 
-test "a key that is partly null is a child, and differs from one that is all null" {
+test "a partly null key is a single child, and differs from one that is all null" {
   by_two = order().child("customer", Shape.keyed_by(["c", "name"]))
   expect rowfold.fold(by_two, columns, rows([
     "1 - - - -", "1 - Ann - -",

@@ -30,7 +30,7 @@ test "fold nests a real join as SQLite does" {
   expect lines.join("") == nested.utf8_lossy()
 }
 
-test "so does a Stream" {
+test "a Stream nests a real join as SQLite does" {
   var stream = Stream.new(shop(), columns, rowfold.ascending), out = ""
   for row in joined_rows() {
     if stream.push(row) is some(order) { out.add("{order.json()}\n") }

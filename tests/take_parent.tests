@@ -26,7 +26,7 @@ test "there's nothing to take from a new stream, or twice running, or to finish 
   expect stream.finish() is none
 }
 
-test "row numbers go on from where they were" {
+test "row numbers go on from where they were after a parent is taken" {
   var stream = Stream.new(shape(), columns)
   expect stream.push(row("1 10 nut")) is none
   expect stream.push(row("1 10 bolt")) fails :conflict(Conflict { first_row: 1, row: 2, .. })

@@ -11,7 +11,7 @@ fn shape() -> Shape {
 
 fn orders(lines: [Str]) -> List<Record> { rowfold.fold(shape(), columns, rows(lines)) }
 
-test "a list has one value for each key, and a key with two values is a conflict" {
+test "a list of values has one for each key, and a key with two values is a conflict" {
   var folder = Folder.new(shape(), columns)
   for line in ["1 70 500 gift", "1 70 500 rush", "1 71 500 gift", "1 72 - rush", "2 - - -"] {
     folder.push(row(line))
@@ -36,7 +36,7 @@ test "a list has one value for each key, and a key with two values is a conflict
   expect records[1].value_list("paid") == row("")
 }
 
-test "an all-null key adds nothing, whatever the value, but one that is partly null does" {
+test "an all-null key adds nothing to a list of values, but one that is partly null does" {
   expect json_of_each(orders(["1 - 500 -", "1 - 250 -"])) == [`{"id":1,"paid":[],"tags":[]}`]
   by_two = order().value_list("cents", keyed_by: ["p", "tag"])
   folded = rowfold.fold(by_two, columns, rows(["1 - 5 a", "1 7 5 -", "1 - 6 -", "1 - 5 a"]))
