@@ -1,20 +1,13 @@
 // Folds millions of rows, prints how long that took, and checks every record. Work that grew with
 // the square of the number of parents or children would never finish.
 
-import rowfold { Folder, Record, Shape, Stream, Value }
+import rowfold { Record, Shape, Stream, Value }
+import ./join { Ids, Join }
 
 const columns: [Str] = ["order", "customer", "item", "sku", "payment", "cents"]
 
-// The join has a row for each item and payment of each order.
-data Join { orders: Int, items: Int, payments: Int }
-
-fn Join.row_count(self) -> Int { @orders * @items * @payments }
-
-// The rows are numbered in the order of their parents.
-fn Join.row(self, number: Int) -> List<Value> {
-  order = number / (@items * @payments)
-  item = number / @payments % @items
-  payment = number % @payments
+fn row_of(ids: Ids) -> List<Value> {
+  Ids { order, item, payment } = ids
   [
     :int(order),
     :text("customer {order}"),
@@ -25,13 +18,14 @@ fn Join.row(self, number: Int) -> List<Value> {
   ]
 }
 
-// Checks the orders against the rows that `fold` below takes, which are in order if `stride` is 1.
-// Each order and child has to be the next one in its list when its first row comes.
-fn Join.check(self, orders: [Record], stride: Int) {
-  var places = List<Size?>.filled(@orders, none), found = 0
-  var items = ChildCheck.new(@orders, @items), payments = ChildCheck.new(@orders, @payments)
-  for step in 0..@row_count() {
-    row = @row(step * stride % @row_count())
+// Checks the orders against the rows in the order that this `stride` takes them. Each order and
+// child has to be the next one in its list when its first row comes.
+fn check(join: Join, orders: [Record], stride: Int) {
+  var places = List<Size?>.filled(join.orders, none), found = 0
+  var items = ChildCheck.new(join.orders, join.items)
+  var payments = ChildCheck.new(join.orders, join.payments)
+  for step in 0..join.row_count() {
+    row = row_of(join.ids(step, stride))
     number = id_in(row[0])
     if places[number] is none {
       places[number] = found
@@ -40,7 +34,7 @@ fn Join.check(self, orders: [Record], stride: Int) {
 
     order = orders[places[number] else panic("it was just given a place")]
     if order.key != row[0..1] or order.values != row[1..2] { panic("order {number} is wrong") }
-    if order.lists[0].size != @items or order.lists[1].size != @payments {
+    if order.lists[0].size != join.items or order.lists[1].size != join.payments {
       panic("order {number} has the wrong number of children")
     }
 
@@ -48,7 +42,7 @@ fn Join.check(self, orders: [Record], stride: Int) {
     payments.visit(number, order.lists[1], row[4..6])
   }
 
-  if orders.size != @orders { panic("the number of orders is wrong") }
+  if orders.size != join.orders { panic("the number of orders is wrong") }
 }
 
 // Which children of one list have had a row so far, and how many that is for each order.
@@ -85,28 +79,11 @@ fn shape() -> Shape {
     .list("payments", Shape.keyed_by(["payment"]).field("cents"))
 }
 
-// Takes every row once, in steps of `stride`, which must share no factor with the number of rows.
-fn fold(join: Join, stride: Int) -> List<Record> {
-  var folder = Folder.new(shape(), columns)
-  for step in 0..join.row_count() { folder.push(join.row(step * stride % join.row_count())) }
-  folder.finish()
-}
-
-fn stream(join: Join) -> List<Record> {
-  var sorted = Stream.new(shape(), columns), orders = List<Record>()
-  for number in 0..join.row_count() {
-    if sorted.push(join.row(number)) is some(order) { orders.push(order) }
-  }
-
-  if sorted.finish() is some(order) { orders.push(order) }
-  orders
-}
-
 // Each order is a batch of its own, and is taken as soon as that ends.
 fn stream_in_batches(join: Join) -> List<Record> {
   var sorted = Stream.new(shape(), columns), orders = List<Record>()
   for number in 0..join.row_count() {
-    if sorted.push(join.row(number)) is not none { panic("an order came twice") }
+    if sorted.push(row_of(join.ids(number))) is not none { panic("an order came twice") }
     if (number + 1) % (join.items * join.payments) == 0 {
       orders.push(sorted.take_parent() else panic("an order is missing"))
     }
@@ -114,18 +91,6 @@ fn stream_in_batches(join: Join) -> List<Record> {
 
   if sorted.finish() is not none { panic("the last order came twice") }
   orders
-}
-
-fn time(
-  title: Str,
-  join: Join,
-  stride: Int,
-  make_orders: fn() -> List<Record> fails rowfold.ShapeError | rowfold.RowError,
-) {
-  start = Clock.monotonic()
-  orders = make_orders()
-  Console.print("{title}, {join}: {Clock.monotonic() - start}")
-  join.check(orders, stride)
 }
 
 fn main() {
@@ -136,9 +101,10 @@ fn main() {
   ]
 
   for join in joins {
-    time("stream", join, 1, () => stream(join))
-    time("stream in batches", join, 1, () => stream_in_batches(join))
-    time("fold sorted", join, 1, () => fold(join, 1))
-    time("fold scattered", join, 500_009, () => fold(join, 500_009))
+    check(join, join.time("stream", () => join.stream(shape(), columns, row_of)), 1)
+    check(join, join.time("stream in batches", () => stream_in_batches(join)), 1)
+    for (title, stride) in [("fold sorted", 1), ("fold scattered", 500_009)] {
+      check(join, join.time(title, () => join.fold(shape(), columns, row_of, stride)), stride)
+    }
   }
 }
