@@ -40,9 +40,7 @@
 - Of several children whose keys repeat a column from above, the error names the first in the
   shape's order, with a child before its own children.
 - A list of values that's given an empty list of key columns is refused for the empty key.
-- Fields and children of all kinds share one set of names. A ShapeError's message says "child" and
-  "children", whatever the kind.
-- Two columns may have the same name, as long as the shape doesn't use it.
+- A ShapeError's message says "child" and "children", whatever their kind.
 - Values of different kinds sort as bool, number, text, bytes, time and then null. Numbers go by
   their exact size, so the float 0.1 is just after the decimal 0.1, and NaN is after every number.
 - In JSON, fields come first, and then children of all kinds in the shape's order. Bytes are base64,

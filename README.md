@@ -1,10 +1,13 @@
 # rowfold
 
-A Stet package that folds the repetitive rows of a database join into nested records. An order
-joined to its three items and two payments is six rows. rowfold turns them back into one order with
-a list of three items and a list of two payments, and tells you if the rows disagree.
+rowfold is a Stet package that folds the repetitive rows of a database join into nested records. An
+order joined to its three items and two payments is six rows. rowfold turns them back into one order
+with a list of three items and a list of two payments, and tells you if the rows disagree.
 
-Add it to your project with `stet add PATH/TO/THIS/FOLDER data/rowfold`.
+## Folding a join
+Add the package to your project with `stet add PATH/TO/THIS/FOLDER data/rowfold`. Describe the
+nesting that you want as a Shape, and pass that to `fold` with the names of the columns and the
+rows. The rows may be in any order.
 
 ```stet
 import data/rowfold { Shape, Value }
@@ -31,41 +34,32 @@ fn main() {
 {"id":2,"customer":"Bo","items":[{"sku":"cog"}],"payments":[]}
 ```
 
-If the query ends with `order by order_id`, a Stream gives the same records and holds only one order
-at a time. The last one comes from `finish`, so don't leave that out.
+Each level of a shape has a *key*, which is the columns that identify one of its objects. There's
+one record for each key, in order of first appearance, and each child appears once under its parent
+in the same way. A child whose key columns are all null creates nothing, and nor do its own
+children. That's why Bo has no payments.
+
+demo/main.stet is a longer example. It also streams the rows, decodes the records into its own
+types, and carries on past bad rows.
+
+## Describing a shape
+A shape has fields, and four kinds of child.
+
+| Call | What it does |
+|-|-|
+| `Shape.keyed_by(columns)` | Starts a level, whose objects those columns identify |
+| `shape.field(name, column: c)` | Adds a field. The column is `name` if you leave it out |
+| `shape.list(name, children)` | Adds a list of children, which may have children of their own |
+| `shape.child(name, child)` | Adds a single child, which may be absent, and may have children of its own |
+| `shape.required_child(name, child)` | Adds a single child that every row with the object must have |
+| `shape.value_list(name, column: c, keyed_by: columns)` | Adds a list of plain values, with one for each key. The column is `name`, and the key is that column, if you leave them out |
+
+This program uses the three kinds that the first one didn't.
 
 ```stet
-  var stream = rowfold.Stream.new(shape, columns)
-  for row in rows {
-    if stream.push(row) is some(order) { Console.print(order.json()) }
-  }
+import data/rowfold { Shape, Value }
 
-  if stream.finish() is some(order) { Console.print(order.json()) }
-```
-
-demo/main.stet does both, decodes the records into its own types, and carries on past bad rows.
-
-If the rows come in batches, `take_parent` gets the last order of each without waiting for the next
-batch. The stream goes on, and so do its row numbers.
-
-```stet
-  var stream = rowfold.Stream.new(shape, columns)
-  for batch in [rows[..2], rows[2..]] {
-    for row in batch {
-      if stream.push(row) is some(order) { Console.print(order.json()) }
-    }
-
-    if stream.take_parent() is some(order) { Console.print(order.json()) }
-  }
-```
-
-**Only take a parent that has had all its rows.** Any more of them are refused as `:out_of_order`,
-so that it doesn't come in two pieces. If a batch can end in the middle of an order, as it can with
-a `limit` on the joined rows, leave that order in the stream.
-
-A child may also be a single object, or a plain value in a list.
-
-```stet
+fn main() {
   shape = Shape.keyed_by(["order"])
     .required_child("shop", Shape.keyed_by(["shop"]).field("id", column: "shop"))
     .child("customer", Shape.keyed_by(["customer"]).field("name"))
@@ -83,6 +77,7 @@ A child may also be a single object, or a plain value in a list.
     Console.print(order.json())
     if order.child("customer") is some(none) { Console.print("That order has no customer.") }
   }
+}
 ```
 ```
 {"shop":{"id":3},"customer":{"name":"Ann"},"paid":[500,500],"tags":["gift"]}
@@ -90,27 +85,34 @@ A child may also be a single object, or a plain value in a list.
 That order has no customer.
 ```
 
-## The calls
+All the rows of one object must give its single child the same key, and one that's all null differs
+from any other. Nothing is required under an absent object.
 
-| Call | What it does |
-|-|-|
-| `Shape.keyed_by(columns)` | Starts a level, whose objects those columns identify |
-| `shape.field(name, column: c)` | Adds a field. The column is `name` if you leave it out |
-| `shape.list(name, children)` | Adds a list of children, which may have children of their own |
-| `shape.child(name, child)` | Adds a single child, which may be absent, and may have children of its own |
-| `shape.required_child(name, child)` | The same, but a row that has the object must have the child |
-| `shape.value_list(name, column: c, keyed_by: columns)` | Adds a list of plain values, with one for each key. The column is `name`, and the key is that column, if you leave them out |
-| `fold(shape, columns, rows)` | Folds rows in any order, and fails at the first bad one |
-| `Folder.new(shape, columns)`, `push(row)`, `finish()` | The same, a row at a time |
-| `Stream.new(shape, columns, comes_before)`, `push(row)`, `finish()` | Folds sorted rows. `push` returns a parent when the next one begins |
-| `stream.take_parent()` | Returns what `finish` would, or none if the stream holds no parent, and lets you go on from the next one. It never fails |
-| `record.field(name)`, `record.list(name)`, `record.value_list(name)` | A value, a list of records or a list of values, or none if the shape has no such name of that kind |
-| `record.child(name)` | `some(some(child))`, or `some(none)` if it's absent, or none if the shape has no such single child |
-| `record.key`, `record.values`, `record.lists` | The same by position, in the shape's order. `lists` has children of every kind: a single child as one record or none, and each plain value as a record with one field |
-| `record.json()` | A JSON object, which `json.decode<YourType>` can read |
+A list of values follows the rules of any list. So two payments of 500 are `[500,500]` if it's keyed
+by payment and `[500]` if it isn't, and a null value is listed unless its key is all null.
 
-A Value is `:null`, `:bool(b)`, `:int(n)`, `:text(t)`, `:bytes(b)`, `:time(moment)`,
-`Value.of_float(x)` or `Value.of_decimal("12.50")`.
+### Choosing a child's key
+A child's key only has to be unique under its parent. Key columns are in the JSON only if you add
+them as fields too.
+
+Leave the key columns of the levels above out of a child's key. A shape is refused if a key has both
+one of those and a column of its own, since a row with no such child would give a blank one. A child
+may be keyed only by columns from above, which groups some of an object's own columns, and siblings
+may share key columns.
+
+**A column that's only a field above isn't noticed.** If an order is keyed by `o` and has the field
+`shop`, items keyed by `shop` and `line` are accepted, and an order with none gets a blank one. Key
+them by `line` alone. A column that siblings share can do the same, in a row where one of them fills
+it and the other is absent.
+
+## Values
+A row is a list of Values, with one for each column. A Value is `:null`, `:bool(b)`, `:int(n)`,
+`:text(t)`, `:bytes(b)`, `:time(moment)`, `Value.of_float(x)` or `Value.of_decimal("12.50")`. To
+read the last two back, match `:float(float)` and call `float.number()`, or match
+`:decimal(numeric)` and call `numeric.digits()`, which returns the number as JSON spells it.
+
+Values are compared exactly: `1` isn't `"1"`, and the decimal `1.0` isn't `1.00`. Null is the same
+as null, and differs from any other value.
 
 `of_decimal` takes an optional sign, digits with at most one point, and an optional exponent. It
 gives the same value as the number's JSON spelling, so `".50"` is `0.50`, `"+5"` and `"5."` are `5`,
@@ -121,44 +123,28 @@ none for anything else:
 - A second sign or point, a space, a comma or any other character, as in `"+-5"`, `" 5"` or `"1,5"`.
 - An exponent of over 15 digits, not counting its leading zeros.
 
-## Keys
-- Each child appears once under its parent, in order of first appearance. Its key only has to be
-  unique under that parent. Key columns are in the JSON only if you add them as fields too.
-- A child whose key columns are all null creates nothing, and nor do its own children.
-- So leave the key columns of the levels above out of a child's key. A shape is refused if a key has
-  both one of those and a column of its own, since a row with no such child would give a blank one.
-  A child may be keyed only by columns from above, which groups some of an object's own columns, and
-  siblings may share key columns.
-- **A column that's only a field above isn't noticed.** If an order is keyed by `o` and has the
-  field `shop`, items keyed by `shop` and `line` are accepted, and an order with none gets a blank
-  one. Key them by `line` alone. A column that siblings share can do the same, in a row where one of
-  them fills it and the other is absent.
-- All the rows of one object must give its single child the same key, and one that's all null
-  differs from any other. Nothing is required under an absent object.
-- A list of values follows the rules of any list. So two payments of 500 are `[500,500]` if it's
-  keyed by payment and `[500]` if it isn't, and a null value is listed unless its key is all null.
-- Values are compared exactly: `1` isn't `"1"`, and the decimal `1.0` isn't `1.00`. Null is the same
-  as null, and differs from any other value.
-- A Stream expects the top-level keys to be `ascending`: column by column, numbers and times by
-  size, text by its bytes, and nulls last. One column may mix ints, floats and decimals. There's
-  also `rowfold.descending`. The rows of one parent may be in any order.
-- **A database may sort another way.** Its collation may not go by bytes, and SQLite puts nulls
-  first. Say `collate "C"` (in Postgres) or `nulls last` in the query, or pass your own
-  `comes_before: fn([Value], [Value]) -> Bool`. You may write it like `<` or like `<=`.
-- Two different keys tie if the order puts neither first, or each before the other. In `ascending`,
-  the decimal `1.00` ties with `1.0`, and the float `1.0` with the int `1`. A Stream refuses the
-  second as out of order, while `fold` gives two parents. The current parent's own key is never out
-  of order, until you take that parent.
-- `!=` ties every pair of keys, so a Stream with that order never gets past the first parent. Rows
-  that are grouped by parent but not sorted belong in a Folder.
-- **A Stream can't see that your order goes round in a circle, or changes its answers,** since it
-  holds only one parent. With such an order, a parent can come back in two pieces, with no error.
+## Reading a record
+| Call | What it gives |
+|-|-|
+| `record.json()` | A JSON object, which `json.decode<YourType>` can read |
+| `record.write_json(edit out)` | The same JSON, added to the end of a Text. A Value has `write_json` too |
+| `record.field(name)`, `record.list(name)`, `record.value_list(name)` | A value, a list of records or a list of values, or none if the shape has no such name of that kind |
+| `record.child(name)` | `some(some(child))`, or `some(none)` if it's absent, or none if the shape has no such single child |
+| `record.key`, `record.values`, `record.lists` | The key, the fields and the children by position, in the shape's order. `lists` has children of every kind: a single child as one record or none, and each plain value as a record with one field |
 
 ## Errors
-A ShapeError comes before any row is read: `:unknown_column`, `:ambiguous_column`, `:repeated_name`
-or `:empty_key`. If the shape has none of those faults, it may be `:repeated_key_column`. That has
-the path to the first child whose key mixes its own columns with key columns from above, and the
-first such column from above. A RowError refuses one row, and gives its number, counting from 1:
+A ShapeError comes before any row is read. You only get the last of these if the shape has none of
+the other faults.
+
+| Case | When |
+|-|-|
+| `:unknown_column` | The shape uses a column that the rows don't have |
+| `:ambiguous_column` | The shape uses a name that several columns have. They may share one that it doesn't use |
+| `:repeated_name` | A level gives one name to two of its fields or children, of any kinds |
+| `:empty_key` | A level has no key columns |
+| `:repeated_key_column` | A child's key mixes its own columns with key columns from above. It has the path to the first such child, and the first such column from above |
+
+A RowError refuses one row, and gives its number, counting from 1.
 
 | Case | When |
 |-|-|
@@ -173,9 +159,80 @@ The messages of `:different_child` and `:out_of_order` set two keys side by side
 but would read the same, each value that differs gets its kind, as in `["east", int 7]` and
 `["east", float 7]`. The kinds are int, float, decimal, text, bytes and time.
 
-A refused row adds nothing, so with a Folder or a Stream you can catch the error and go on, as you
-would to list every row that has a conflict. But after `:out_of_order`, a parent that you were
-already given may be missing that row's children.
+### Going on past a bad row
+`fold` fails at the first bad row. To go on, as you would to list every row that has a conflict, use
+a Folder, which folds a row at a time. A refused row adds nothing, so you can catch its error and
+push the next one. This can take the place of the loop in the first example.
+
+```stet
+  var folder = rowfold.Folder.new(shape, columns)
+  for row in rows {
+    folder.push(row) catch error { Console.print("refused: {error}") }
+  }
+
+  for order in folder.finish() { Console.print(order.json()) }
+```
+
+## Streaming sorted rows
+If the query ends with `order by order_id`, a Stream gives the same records and holds only one order
+at a time. `push` returns a parent when the next one begins, and the rows of one parent may be in
+any order. This too can take the place of the first example's loop.
+
+```stet
+  var stream = rowfold.Stream.new(shape, columns)
+  for row in rows {
+    if stream.push(row) is some(order) { Console.print(order.json()) }
+  }
+
+  if stream.finish() is some(order) { Console.print(order.json()) }
+```
+
+**The last parent comes from `finish`.** If you leave that out, your program still compiles, and
+loses that parent.
+
+You can catch a Stream's errors and go on, as with a Folder. But after `:out_of_order`, a parent
+that you were already given may be missing that row's children.
+
+### The order of the keys
+A Stream expects the top-level keys to be `rowfold.ascending`: column by column, numbers and times
+by size, text by its bytes, and nulls last. One column may mix ints, floats and decimals.
+`a.is_before(b)` says whether one Value is strictly before another in that order. For another order,
+call `Stream.new(shape, columns, comes_before)` with `rowfold.descending`, or with your own
+`fn([Value], [Value]) -> Bool`. You may write that like `<` or like `<=`.
+
+**A database may sort another way.** Its collation may not go by bytes, and SQLite puts nulls first.
+Say `collate "C"` (in Postgres) or `nulls last` in the query, or pass your own order.
+
+Two different keys tie if the order puts neither first, or each before the other. In `ascending`,
+the decimal `1.00` ties with `1.0`, and the float `1.0` with the int `1`. A Stream refuses the
+second as out of order, since the database may interleave their rows, while `fold` gives two
+parents. The current parent's own key is never out of order, until you take that parent.
+
+`!=` ties every pair of keys, so a Stream with that order never gets past the first parent. Rows
+that are grouped by parent but not sorted belong in a Folder.
+
+**A Stream can't see that your order goes round in a circle, or changes its answers,** since it
+holds only one parent. With such an order, a parent can come back in two pieces, with no error.
+
+### Rows that come in batches
+If the rows come in batches, `take_parent` gets the last order of each without waiting for the next
+batch. It returns what `finish` would, or none if the stream holds no parent, and it never fails.
+The stream goes on, and so do its row numbers. Here the first example's rows come in two batches.
+
+```stet
+  var stream = rowfold.Stream.new(shape, columns)
+  for batch in [rows[..2], rows[2..]] {
+    for row in batch {
+      if stream.push(row) is some(order) { Console.print(order.json()) }
+    }
+
+    if stream.take_parent() is some(order) { Console.print(order.json()) }
+  }
+```
+
+**Only take a parent that has had all its rows.** Any more of them are refused as `:out_of_order`,
+so that it doesn't come in two pieces. If a batch can end in the middle of an order, as it can with
+a `limit` on the joined rows, leave that order in the stream.
 
 ## What's proved
 These hold for any shape and any number of rows. src/proved.stet says where each is claimed, and
