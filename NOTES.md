@@ -36,7 +36,6 @@
   error has the same key twice, and its message says that the parent was taken.
 - Row numbers count the rows that were refused, so they match positions in the input. An object's
   first row, in an error, is the first that was accepted.
-- An error's message shows keys, but not the values of fields, which may be private.
 - Of several children whose keys repeat a column from above, the error names the first in the
   shape's order, with a child before its own children.
 - A list of values that's given an empty list of key columns is refused for the empty key.

@@ -159,6 +159,9 @@ The messages of `:different_child` and `:out_of_order` set two keys side by side
 but would read the same, each value that differs gets its kind, as in `["east", int 7]` and
 `["east", float 7]`. The kinds are int, float, decimal, text, bytes and time.
 
+**A message can show a private field, if that's also a key.** Messages leave out the values of
+fields, but they show keys, so one about a child that's keyed by `email` has the address.
+
 ### Going on past a bad row
 `fold` fails at the first bad row. To go on, as you would to list every row that has a conflict, use
 a Folder, which folds a row at a time. A refused row adds nothing, so you can catch its error and
@@ -172,6 +175,10 @@ push the next one. This can take the place of the loop in the first example.
 
   for order in folder.finish() { Console.print(order.json()) }
 ```
+
+**One conflict can cost a parent its later children.** If order 1's first row has the customer "Ann"
+and the rest have "Anne", all of the rest are refused, so the order lacks their items, though the
+errors name only that field.
 
 ## Streaming sorted rows
 If the query ends with `order by order_id`, a Stream gives the same records and holds only one order
@@ -192,6 +199,10 @@ loses that parent.
 
 You can catch a Stream's errors and go on, as with a Folder. But after `:out_of_order`, a parent
 that you were already given may be missing that row's children.
+
+**One stray high key makes a Stream refuse the good rows after it.** If orders come as 1, 99, 1, 2
+and 3, the last three rows are refused, so if you go on, order 1 is incomplete and you never get
+orders 2 and 3.
 
 ### The order of the keys
 A Stream expects the top-level keys to be `rowfold.ascending`: column by column, numbers and times
