@@ -170,9 +170,6 @@ fn Folder.check_for_conflicts(self, row: [Value], places: [Size?]) fails RowErro
   claim if fails error { @is_conflict_error(error, row) }
 
   for index in 0..@levels.size {
-    invariant every done in 0..index { not changes_field(@levels, @tables, row, done) }
-    invariant every done in 0..index { not switches_child(@levels, @tables, @singles, row, done) }
-
     @check_single_child(row, places, index)
     @check_fields(row, places, index)
   }
@@ -184,7 +181,6 @@ fn Folder.check_single_child(self, row: [Value], places: [Size?], index: Size) f
   claim fails == switches_child(@levels, @tables, @singles, row, index)
   claim if fails error { @is_conflict_error(error, row) }
 
-  proof has_a_single_for_each(@levels, @tables, @singles, @rows, index)
   if @levels[index].kind.is_single
       and @levels[index].parent is some(above)
       and @stored_place(places, above.level) is some(parent)

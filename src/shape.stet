@@ -225,8 +225,10 @@ fn add_levels(
   })
 
   for at, slot in shape.slots {
-    // Adding a slot's levels keeps the layout, and this level's own parent and shape.
+    // Adding a slot's levels keeps the layout.
     invariant is_partial_layout(levels, columns) and levels.size > level
+
+    // It leaves this level's own parent and shape alone.
     invariant levels[level].parent == parent and levels[level].shape == shape
     invariant every done in 0..at { has_level_under(levels, level, done) }
     invariant every below in level + 1..levels.size {

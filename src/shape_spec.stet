@@ -136,6 +136,4 @@ internal proof fn labels_name_one_slot(shape: Shape, columns: [Str], at: Int) {
   spec slot = shape.slots[at]
   claim shape.labels()[at].name == slot.name and shape.labels()[at].kind == slot.kind
   claim every other, label in shape.labels() { other == at or label.name != slot.name }
-
-  prove every other, sibling in shape.slots { other == at or sibling.name != slot.name }
 }

@@ -105,20 +105,6 @@ proof fn remembers_nothing(levels: [Level], tables: [Table], singles: [Singles])
   claim remembers(levels, tables, singles, [])
 }
 
-proof fn has_a_single_for_each(
-  levels: [Level],
-  tables: [Table],
-  singles: [Singles],
-  rows: [Row],
-  index: Int,
-) {
-  require remembers(levels, tables, singles, rows), 0 <= index < levels.size
-  claim tables.size == levels.size and singles.size == levels.size
-  claim if levels[index].kind.is_single and levels[index].parent is some(above) {
-    above.level < tables.size and singles[index].size == tables[above.level].size
-  }
-}
-
 proof fn switch_is_another_key(
   levels: [Level],
   tables: [Table],
