@@ -1,10 +1,9 @@
-import /tests/helpers { keyed }
-
 test "each level knows its parent, and where its columns are" {
-  shape = keyed("order")
+  tags = Shape.keyed_by(["tag"])
+  shape = Shape.keyed_by(["order"])
     .field("id", column: "order")
-    .list("items", Shape.keyed_by(["sku", "size"]).field("size").list("tags", keyed("tag")))
-    .list("payments", keyed("payment"))
+    .list("items", Shape.keyed_by(["sku", "size"]).field("size").list("tags", tags))
+    .list("payments", Shape.keyed_by(["payment"]))
 
   levels = levels_of(shape, ["payment", "tag", "size", "sku", "order"])
   expect levels.map(level => level.key_columns) == [[4], [3, 2], [1], [0]]

@@ -1,4 +1,5 @@
-import /tests/helpers { decimal }
+import rowfold { Value, ascending }
+import ./helpers { decimal }
 
 // Values of every kind, in the order that they should sort in.
 fn rising() -> List<Value> {
